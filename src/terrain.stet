@@ -1,0 +1,98 @@
+// The ground, and the steps that a cat can take across it.
+import graph
+import ./assumptions { Fraction }
+import ./grid { Extent }
+
+// A position in a terrain's cells.
+pub type Cell = Size
+
+// A position in the study's ranges. The one after the last range is all the land between them.
+pub type Place = Size
+
+pub data Ground {
+  habitat: Fraction,
+  prey_per_km2: F64,
+  barrier: Fraction,  // The chance that it turns a cat back.
+  place: Place,
+  corridor: Size? = none,
+}
+
+pub data Terrain { extent: Extent, cells: List<Ground>, range_count: Size }
+
+// Eighths of a turn, clockwise from north.
+pub type Heading = Int where 0 <= it < 8
+
+const eastward: [Int; 8] = [0, 1, 1, 1, 0, -1, -1, -1]
+const southward: [Int; 8] = [-1, -1, 0, 1, 1, 1, 0, -1]
+
+pub const solid = 1.0
+
+pub data Step { to: Cell, barrier: F64 }
+
+pub fn Terrain.between_ranges(self) -> Place { @range_count }
+
+pub fn Terrain.cell_km2(self) -> F64 { (@extent.cell_metres / 1000.0).powi(2) }
+
+pub fn Terrain.step_metres(self, heading: Heading) -> F64 {
+  if heading % 2 == 0 { @extent.cell_metres } else { @extent.cell_metres * 2.0.sqrt() }
+}
+
+// Returns none if the map's edge or a solid barrier is in the way.
+pub fn Terrain.step(self, from: Cell, heading: Heading) -> Step? {
+  claim if result is some(step) { @cells[step.to].barrier < solid }
+
+  column = from % @extent.columns + eastward[heading]
+  row = from / @extent.columns + southward[heading]
+  if not (0 <= column < @extent.columns and 0 <= row < @extent.rows) { return none }
+
+  to = row * @extent.columns + column
+  var barrier = @cells[to].barrier
+  if barrier >= solid { return none }
+
+  // A fence that runs slantwise touches itself only at corners, where a cat mustn't slip through.
+  if heading % 2 == 1 {
+    beside = @cells[from + eastward[heading]].barrier
+    other_side = @cells[to - eastward[heading]].barrier
+    barrier = max(barrier, min(beside, other_side))
+  }
+
+  if barrier < solid { Step { to, barrier } } else { none }
+}
+
+// Returns this terrain with a solid barrier on every cell of the corridor.
+pub fn Terrain.closing(self, corridor: Size) -> Terrain {
+  claim result.cells.size == @cells.size
+  claim every cell, ground in @cells {
+    if ground.corridor == corridor {
+      result.cells[cell].barrier == solid
+    } else {
+      identical(result.cells[cell], ground)
+    }
+  }
+
+  cells = @cells.map(ground => {
+    if ground.corridor == corridor { Ground { ..ground, barrier: solid } } else { ground }
+  })
+
+  Terrain { extent: @extent, cells, range_count: @range_count }
+}
+
+// Visits the cells that can be walked to from `start`, nearest first, with the metres to each,
+// until `visit` returns false. `search` is only working memory, which is costly to make each time.
+pub fn Terrain.spread(
+  self,
+  edit search: graph.Search,
+  start: Cell,
+  may_enter: fn(Cell) -> Bool,
+  visit: fn(Cell, Int) -> Bool,
+) {
+  search.start([graph.Step { to: start, cost: 0 }])
+  while search.next() is some((cell, metres)) and visit(cell, metres) {
+    for heading in 0..8 {
+      step = @step(cell, heading) else continue
+      if not may_enter(step.to) { continue }
+      length = @step_metres(heading).round().to_int() else panic("a cell's size is bounded")
+      _ = search.relax(graph.Step { to: step.to, cost: u32(length) })
+    }
+  }
+}
