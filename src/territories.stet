@@ -1,0 +1,111 @@
+// Divides the ranges into territories by their prey, and finds which are within reach of which.
+import graph
+import ./assumptions { Kilometres, TerritoryNeeds }
+import ./terrain { Cell, Place, Terrain, solid }
+
+// A position in the list of all territories.
+pub type TerritoryId = Size
+
+// The core is the cell that the territory was grown from.
+pub data Territory { core: Cell, range: Place }
+
+pub data Territories { all: List<Territory>, by_cell: List<TerritoryId?> }
+
+// For each territory, those whose cores are within reach of its own, nearest first.
+pub type Reach = List<List<TerritoryId>>
+
+// Grows each territory outward from the richest free cell until it holds enough prey.
+pub fn carve(take land: Terrain, needs: TerritoryNeeds) -> Territories {
+  // No territory covers or straddles a corridor, so a closure leaves every territory whole.
+  for edit ground in land.cells {
+    if ground.corridor is not none { ground.barrier = solid }
+  }
+
+  var is_free = land.cells.map(ground => {
+    ground.place != land.between_ranges()
+      and ground.barrier < solid
+      and ground.habitat >= needs.min_habitat
+  })
+
+  cores = List
+    .filled_by(land.cells.size, cell => cell)
+    .filter(cell => is_free[cell])
+    .sorted_by(cell => -land.cells[cell].prey_per_km2)
+
+  var territories = Territories { all: [], by_cell: List.filled(land.cells.size, none) }
+  var search = graph.Search.new(land.cells.size)
+
+  // Ground that fell short may join a later territory, but isn't tried again as a core, which would
+  // search a barren range once for each of its cells.
+  var was_tried = List.filled(land.cells.size, false)
+  for core in cores {
+    if was_tried[core] { continue }
+    patch = grow(land, needs, is_free, core, edit search)
+    for cell in patch.cells { was_tried[cell] = true }
+    if patch.prey < needs.prey { continue }
+
+    for cell in patch.cells {
+      is_free[cell] = false
+      territories.by_cell[cell] = territories.all.size
+    }
+
+    territories.all.push(Territory { core, range: land.cells[core].place })
+  }
+
+  territories
+}
+
+type Patch { cells: List<Cell> = [], prey: F64 = 0.0 }
+
+fn grow(
+  land: Terrain,
+  needs: TerritoryNeeds,
+  is_free: [Bool],
+  core: Cell,
+  edit search: graph.Search,
+) -> Patch {
+  range = land.cells[core].place
+  var patch = Patch {}
+  land.spread(
+    edit search,
+    core,
+    cell => is_free[cell] and land.cells[cell].place == range,
+    (cell, _) => {
+      if F64(patch.cells.size + 1) * land.cell_km2() > needs.max_km2 { return false }
+      patch.cells.push(cell)
+      patch.prey += land.cells[cell].prey_per_km2 * land.cell_km2()
+      patch.prey < needs.prey
+    },
+  )
+
+  patch
+}
+
+pub fn Territories.in_range(self, range: Place) -> List<TerritoryId> {
+  var ids = List<TerritoryId>()
+  for id, territory in @all {
+    if territory.range == range { ids.push(id) }
+  }
+
+  ids
+}
+
+// Distances are walked from core to core, round any solid barriers.
+pub fn Territories.reach(self, land: Terrain, reach_km: Kilometres) -> Reach {
+  var search = graph.Search.new(land.cells.size)
+  @all.map(territory => {
+    var near = List<TerritoryId>()
+    land.spread(
+      edit search,
+      territory.core,
+      _ => true,
+      (cell, metres) => {
+        if F64(metres) > reach_km * 1000.0 { return false }
+        if @by_cell[cell] is some(id) and @all[id].core == cell { near.push(id) }
+        true
+      },
+    )
+
+    near
+  })
+}

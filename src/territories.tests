@@ -1,0 +1,42 @@
+import ./sketches { sketch }
+
+// A sketch's cell has 100 km² and 200 prey.
+fn count(rows: [Str], needs: TerritoryNeeds) -> Int { carve(sketch(rows), needs).all.size }
+
+test "the more prey a territory needs, the fewer there are" {
+  expect count(["AAAAAA"], TerritoryNeeds { prey: 200.0 }) == 6
+  expect count(["AAAAAA"], TerritoryNeeds { prey: 201.0 }) == 3
+  expect count(["AAAAAA"], TerritoryNeeds { prey: 1000.0 }) == 1
+}
+
+test "a territory can't outgrow the largest area" {
+  expect count(["AAAAAA"], TerritoryNeeds { prey: 1200.0, max_km2: 599.0 }) == 0
+  expect count(["AAAAAA"], TerritoryNeeds { prey: 1200.0, max_km2: 600.0 }) == 1
+}
+
+test "a territory is one piece of one range" {
+  two_cells = TerritoryNeeds { prey: 400.0 }
+  expect count([each("AB", "A.A", "A#A", "A0A", "..")], two_cells) == 0
+  expect count(["A0", "0A"], two_cells) == 0
+}
+
+test "the richest ground goes first, and poor habitat not at all" {
+  var land = sketch(["AAAAB"])
+  land.cells[0].habitat = 0.2
+  land.cells[4].prey_per_km2 = 4.0
+  territories = carve(land, TerritoryNeeds { prey: 400.0 })
+  expect territories.by_cell == [none, 1, 1, none, 0]
+  expect territories.all == [Territory { core: 4, range: 1 }, Territory { core: 1, range: 0 }]
+  expect territories.in_range(0) == [1]
+}
+
+test "reach is measured on foot, and ends at a closed corridor" {
+  land = sketch(["A#B", "#0#"])
+  territories = carve(land, TerritoryNeeds {})
+  expect territories.reach(land, 1000.0) == [[0], [1]]
+
+  open = sketch(["A#B", ".0."])
+  expect territories.reach(open, 28.0) == [[0], [1]]
+  expect territories.reach(open, 29.0) == [[0, 1], [1, 0]]
+  expect territories.reach(open.closing(0), 1000.0) == [[0], [1]]
+}
