@@ -1,0 +1,118 @@
+// Puts a study's files together, and refuses those that don't agree with each other.
+import ./assumptions { Assumptions, Code, Fraction }
+import ./grid { Extent, Grid }
+import ./terrain { Cell, Ground, Terrain }
+import ./territories { Territories }
+
+pub data Study { assumptions: Assumptions, land: Terrain, territories: Territories }
+
+pub data Problem { file: Text, reason: Text }
+
+const assumptions_file = "study.json"
+
+// `contents_of` gives the text of the study's file with that name.
+pub fn load<E>(contents_of: fn(Str) -> Text fails E) -> Study {
+  assumed = assumptions.parse(contents_of(assumptions_file)) catch assumptions.Invalid(e) {
+    fail Problem { file: assumptions_file, reason: e.reason }
+  }
+
+  layers = Layers {
+    habitat: read_layer("habitat.asc", contents_of),
+    prey: read_layer("prey.asc", contents_of),
+    barriers: read_layer("barriers.asc", contents_of),
+    ranges: read_layer("ranges.asc", contents_of),
+    corridors: read_layer("corridors.asc", contents_of),
+  }
+
+  Study.new(assumed, layers.combine(assumed))
+}
+
+pub fn Study.new(take assumed: Assumptions, take land: Terrain) -> Study {
+  for at, corridor in assumed.corridors {
+    if not land.cells.any(ground => ground.corridor == at) {
+      fail Problem { file: "corridors.asc", reason: "{corridor.name} has no cells" }
+    }
+  }
+
+  carved = territories.carve(land, assumed.territory)
+  for place, range in assumed.ranges {
+    if not land.cells.any(ground => ground.place == place) {
+      fail Problem { file: "ranges.asc", reason: "{range.name} has no cells outside corridors" }
+    }
+
+    room = carved.in_range(place).size
+    if max(range.females, range.males) > room {
+      fail Problem {
+        file: assumptions_file,
+        reason: "{range.name} starts with too many cats: its territories hold {room} of each sex",
+      }
+    }
+  }
+
+  Study { assumptions: assumed, land, territories: carved }
+}
+
+type Layer { file: Text, grid: Grid }
+type Layers { habitat: Layer, prey: Layer, barriers: Layer, ranges: Layer, corridors: Layer }
+
+fn read_layer<E>(file: Str, contents_of: fn(Str) -> Text fails E) -> Layer {
+  text = contents_of(file)
+  Layer { file, grid: grid.parse(text) catch e { fail Problem { file, reason: e.reason } } }
+}
+
+fn Layers.combine(self, assumed: Assumptions) -> Terrain {
+  extent = @habitat.grid.extent
+  @prey.check_extent(extent)
+  @barriers.check_extent(extent)
+  @ranges.check_extent(extent)
+  @corridors.check_extent(extent)
+
+  range_codes = assumed.ranges.map(range => range.id)
+  corridor_codes = assumed.corridors.map(corridor => corridor.id)
+  var land = Terrain { extent, cells: [], range_count: range_codes.size }
+  for cell, habitat in @habitat.grid.values {
+    range = @ranges.member(cell, range_codes)
+    corridor = @corridors.member(cell, corridor_codes)
+    barrier = @barriers.fraction(cell)
+    is_outside_study = habitat is none
+    land.cells.push(Ground {
+      habitat: @habitat.fraction(cell),
+      prey_per_km2: @prey.amount(cell),
+      barrier: if is_outside_study { terrain.solid } else { barrier },
+      place: if range is some(place) and corridor is none { place } else { land.between_ranges() },
+      corridor,
+    })
+  }
+
+  land
+}
+
+fn Layer.check_extent(self, extent: Extent) {
+  if not @grid.extent.lines_up_with(extent) {
+    fail Problem { file: @file, reason: "its size, cell size and corner must match habitat.asc's" }
+  }
+}
+
+fn Layer.problem(self, cell: Cell, complaint: Str) -> Problem {
+  Problem { file: @file, reason: "{@grid.extent.position(cell)} {complaint}" }
+}
+
+// A GIS leaves no data wherever a layer has no feature, so that means none of it.
+fn Layer.amount(self, cell: Cell) -> F64 {
+  value = @grid.values[cell] else 0.0
+  if value < 0.0 { fail @problem(cell, "can't be negative") }
+  value
+}
+
+fn Layer.fraction(self, cell: Cell) -> Fraction {
+  Fraction.of(@amount(cell)) else fail @problem(cell, "must be from 0 to 1")
+}
+
+// Returns the position in `codes` of the range or corridor that the cell belongs to, if any.
+fn Layer.member(self, cell: Cell, codes: [Code]) -> Size? {
+  value = @amount(cell)
+  if value == 0.0 { return none }
+  position = codes.find_where(code => F64(code) == value)
+    else fail @problem(cell, "has the id {value}, which {assumptions_file} doesn't list")
+  position
+}
