@@ -86,6 +86,7 @@ pub fn Terrain.spread(
   may_enter: fn(Cell) -> Bool,
   visit: fn(Cell, Int) -> Bool,
 ) {
+  // allow(slow-guard): the list of starts has only one item.
   search.start([graph.Step { to: start, cost: 0 }])
   while search.next() is some((cell, metres)) and visit(cell, metres) {
     for heading in 0..8 {
