@@ -1,6 +1,7 @@
 // The living cats, with the books that account for them. Only this module can change either.
 import ./cats { Cat, CatId, Sex, Spot, Time }
-import ./territories { TerritoryId }
+import ./pairs { Pair }
+import ./territories { Reach, TerritoryId }
 
 // One place's books for a period.
 pub data Account {
@@ -81,7 +82,35 @@ pub fn Population.found(edit self, sex: Sex, born: Time, seed: u64, spot: Spot) 
   @accounts[spot.place].closing += 1
 }
 
+// This is the only way for a cub to be born, and every caller has to prove that its parents may
+// breed.
+pub fn Population.give_birth(
+  edit self,
+  parents: Pair,
+  reach: Reach,
+  now: Time,
+  sex: Sex,
+  seed: u64,
+) -> Cat {
+  proved require parents.is_valid(@cats, reach, now)
+  claim @cats == old @cats + [result]
+
+  mother = @cats[parents.female]
+  @last_id += 1
+  cub = Cat { id: @last_id, sex, born: now, seed, spot: mother.spot, role: :cub(mother.id) }
+  @cats.push(cub)
+  @accounts[cub.spot.place].births += 1
+  @accounts[cub.spot.place].closing += 1
+  cub
+}
+
 // Here and below, `at` is a position in `cats`.
+pub fn Population.leave_mother(edit self, at: Size) {
+  require @cats[at].role is :cub(_)
+
+  @cats[at].role = :wanderer
+}
+
 pub fn Population.settle(edit self, at: Size, territory: TerritoryId) {
   require @cats[at].role is :wanderer, @is_vacant(territory, @cats[at].sex)
 

@@ -24,3 +24,14 @@ test "a territory is closed to its holder's sex until the holder dies" {
   population.bury(0)
   expect population.is_vacant(1, :female)
 }
+
+test "a cub is born onto the books of its mother's range" {
+  var population = Population.new(2, 2)
+  population.found(:male, -12, 0, west)
+  population.found(:female, -12, 0, east)
+  population.settle(0, 0)
+  population.settle(1, 1)
+  cub = population.give_birth(Pair { female: 1, male: 0 }, [[0, 1], [1, 0]], 0, :male, 9)
+  expect cub == Cat { id: 3, sex: :male, born: 0, seed: 9, spot: east, role: :cub(2) }
+  expect population.accounts[1] == Account { opening: 1, births: 1, closing: 2 }
+}
