@@ -1,5 +1,7 @@
 // Small landscapes for tests, drawn as text.
+import ./assumptions { Assumptions, Corridor, Range, Uncertain, UncertainRates }
 import ./grid { Extent }
+import ./study { Study }
 import ./terrain { Ground, Terrain }
 
 // Each character is a cell 10 km wide. A, B and C are ranges, with prey for one territory in each
@@ -58,4 +60,28 @@ pub fn strip_files() -> Map<Text, Text> {
   files["ranges.asc"] = strip("4 4 4 2 0")
   files["corridors.asc"] = strip("0 0 9 -9999 0")
   files
+}
+
+pub fn exactly(value: F64) -> Uncertain { Uncertain { low: value, high: value } }
+
+// Every female who may breed has a litter, and all cats survive alike.
+pub fn steady_rates(litter_size: F64, survival: F64) -> UncertainRates {
+  UncertainRates {
+    birth: exactly(1.0),
+    litter_size: exactly(litter_size),
+    cub_survival: exactly(survival),
+    wanderer_survival: exactly(survival),
+    resident_survival: exactly(survival),
+  }
+}
+
+// `founders` has the females and the males of each range in the sketch.
+pub fn sketched_study(rows: [Str], founders: [(Size, Size)], rates: UncertainRates) -> Study {
+  ranges = List.filled_by(founders.size, at => {
+    Range { id: at + 1, name: "ABC"[at..at + 1], females: founders[at].0, males: founders[at].1 }
+  })
+
+  corridor_count = "012".bytes.count(digit => rows.any(row => row.has(digit)))
+  corridors = List.filled_by(corridor_count, at => Corridor { id: at + 1, name: "Pass {at}" })
+  Study.new(Assumptions { ranges, corridors, rates }, sketch(rows))
 }

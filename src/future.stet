@@ -1,0 +1,199 @@
+// Plays out one future, season by season.
+import random { Rng }
+import ./assumptions { Rates, largest_litter }
+import ./cats { Cat, CatId, Sex, Spot, Time, seasons_per_year }
+import ./pairs { Pair }
+import ./population { Population }
+import ./study { Study }
+import ./terrain { Cell, Terrain }
+import ./territories { Reach, TerritoryId }
+import ./walking { Gait }
+
+// A study with all its corridors open, or with one of them closed.
+pub type World { pub readonly study: read Study, land: Terrain, reach: Reach }
+
+pub fn World.new(study: Study, closed: Size?) -> World {
+  land = if closed is some(corridor) { study.land.closing(corridor) } else { study.land }
+  reach = study.territories.reach(land, study.assumptions.movement.mate_reach_km)
+  World { study, land, reach }
+}
+
+fn World.spot(self, cell: Cell) -> Spot { Spot { cell, place: @land.cells[cell].place } }
+
+pub type Cause = chance | old_age | orphaned
+
+pub type Happening =
+  | founded
+  | born(mother: CatId, father: CatId)
+  | left_mother
+  | walked
+  | settled(TerritoryId)
+  | died(Cause)
+
+pub data Event { cat: CatId, sex: Sex, spot: Spot, happening: Happening }
+
+fn event(cat: Cat, happening: Happening) -> Event {
+  Event { cat: cat.id, sex: cat.sex, spot: cat.spot, happening }
+}
+
+// The events and the population's accounts cover the latest season.
+pub type Future {
+  rates: Rates,
+  pub readonly now: Time = 0,
+  pub readonly population: Population,
+  pub readonly events: List<Event> = [],
+}
+
+// The same seed and number give the same rates and first cats, whichever corridor is closed.
+pub fn Future.new(world: World, seed: Int, number: Int) -> Future {
+  var rng = random.stream(seed, number)
+  assumed = world.study.assumptions
+  var future = Future {
+    rates: assumed.rates.draw(edit rng),
+    population: Population.new(assumed.ranges.size + 1, world.study.territories.all.size),
+  }
+
+  for place, range in assumed.ranges {
+    homes = world.study.territories.in_range(place)
+    for home in rng.sample(homes, range.females) {
+      future.add_founder(world, :female, home, edit rng)
+    }
+
+    for home in rng.sample(homes, range.males) { future.add_founder(world, :male, home, edit rng) }
+  }
+
+  future
+}
+
+const oldest_founder_years = 10
+
+fn Future.add_founder(edit self, world: World, sex: Sex, home: TerritoryId, edit rng: Rng) {
+  years = rng.between(cats.adult_age / seasons_per_year, oldest_founder_years)
+  at = @population.cats.size
+  spot = world.spot(world.study.territories.all[home].core)
+  @population.found(sex, -years * seasons_per_year, rng.next(), spot)
+  @events.push(event(@population.cats[at], :founded))
+  @settle(at, home)
+}
+
+fn Future.settle(edit self, at: Size, territory: TerritoryId) {
+  @population.settle(at, territory)
+  @events.push(event(@population.cats[at], :settled(territory)))
+}
+
+pub fn Future.pass_season(edit self, world: World) {
+  @events.clear()
+  @population.begin_period()
+  if cats.season_of(@now) == :spring { @breed(world) }
+  dead = @take_toll()
+  @part_families(dead)
+  @disperse(world)
+  @now += 1
+}
+
+pub fn Future.pairs(self, world: World) -> List<Pair> {
+  pairs.find(@population.cats, world.reach, @now)
+}
+
+fn Future.breed(edit self, world: World) {
+  var raising_cubs = Set<CatId>()
+  for cat in @population.cats {
+    if cat.role is :cub(mother) { raising_cubs.add(mother) }
+  }
+
+  for pair in @pairs(world) {
+    mother = @population.cats[pair.female]
+    var luck = mother.luck(:breeding, @now)
+    if raising_cubs.has(mother.id) or not luck.chance(@rates.birth) { continue }
+
+    for _ in 0..litter_size(@rates.litter_size, edit luck) {
+      sex: Sex = if luck.chance(0.5) { :female } else { :male }
+      cub = @population.give_birth(pair, world.reach, @now, sex, luck.next())
+      @events.push(event(cub, :born(mother.id, @population.cats[pair.male].id)))
+    }
+  }
+}
+
+fn litter_size(mean: F64, edit luck: Rng) -> Int {
+  var cubs = 1
+  for _ in 1..largest_litter {
+    if luck.chance((mean - 1.0) / F64(largest_litter - 1)) { cubs += 1 }
+  }
+
+  cubs
+}
+
+// Returns those who died.
+fn Future.take_toll(edit self) -> Set<CatId> {
+  var dead = Set<CatId>()
+  for at in reverse 0..@population.cats.size {
+    cause = cause_of_death(@population.cats[at], @rates, @now) else continue
+    dead.add(@population.cats[at].id)
+    @bury(at, cause)
+  }
+
+  dead
+}
+
+fn cause_of_death(cat: Cat, rates: Rates, now: Time) -> Cause? {
+  if cat.age(now) >= cats.oldest_age { return :old_age }
+  yearly_survival = match cat.role {
+    :cub(_) => rates.cub_survival
+    :wanderer => rates.wanderer_survival
+    :resident(_) => rates.resident_survival
+  }
+
+  seasonal_survival = yearly_survival.sqrt().sqrt()
+  var luck = cat.luck(:surviving, now)
+  if luck.chance(seasonal_survival) { none } else { :chance }
+}
+
+fn Future.bury(edit self, at: Size, cause: Cause) {
+  @events.push(event(@population.cats[at], :died(cause)))
+  @population.bury(at)
+}
+
+fn Future.part_families(edit self, dead: Set<CatId>) {
+  for at in reverse 0..@population.cats.size {
+    cat = @population.cats[at]
+    :cub(mother) = cat.role else continue
+    is_orphan = dead.has(mother)
+    if is_orphan and cat.age(@now) < cats.self_feeding_age {
+      @bury(at, :orphaned)
+    } else if is_orphan or cat.age(@now) >= cats.leaving_age {
+      @population.leave_mother(at)
+      @events.push(event(cat, :left_mother))
+    }
+  }
+}
+
+fn Future.disperse(edit self, world: World) {
+  movement = world.study.assumptions.movement
+  for at in 0..@population.cats.size {
+    cat = @population.cats[at]
+    if cat.role is not :wanderer { continue }
+
+    km = match cat.sex {
+      :female => movement.female_walk_km
+      :male => movement.male_walk_km
+    }
+
+    gait = Gait { km, straight_km: movement.straight_km }
+    var luck = cat.luck(:walking, @now)
+    end = walking.walk(world.land, cat.spot.cell, gait, edit luck, cell => {
+      @vacancy(world, cell, cat.sex) is not none
+    })
+
+    if end != cat.spot.cell {
+      @population.move(at, world.spot(end))
+      @events.push(event(@population.cats[at], :walked))
+    }
+
+    if @vacancy(world, end, cat.sex) is some(territory) { @settle(at, territory) }
+  }
+}
+
+fn Future.vacancy(self, world: World, cell: Cell, sex: Sex) -> TerritoryId? {
+  territory = try world.study.territories.by_cell[cell]
+  if @population.is_vacant(territory, sex) { territory } else { none }
+}
