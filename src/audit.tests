@@ -1,0 +1,125 @@
+// Replays futures on generated maps from their events alone, and holds them to the rules. The audit
+// keeps its own cats and measures its own distances, so it shares no reasoning with the simulation.
+import random
+import ./cats { CatId, Sex }
+import ./future { Event, Future, World }
+import ./population { Account }
+import ./sketches { sketched_study, steady_rates }
+import ./study { Study }
+
+const width = 6
+const cell_count = 24
+
+// Ranges A and B start with two cells each, and the rest of the map is drawn at random.
+fn random_map(seed: u16) -> Text {
+  var rng = random.new(seed), marks = "AA"
+  for _ in 4..cell_count {
+    at = rng.below(10)
+    marks.add("AABB..##:0"[at..at + 1])
+  }
+
+  "{marks}BB"
+}
+
+// The walking distance in km between every two cells, by Floyd and Warshall's method.
+fn distances(is_wall: [Bool]) -> List<List<F64>> {
+  var km = List.filled_by(cell_count, from => List.filled_by(cell_count, to => {
+    (across, down) = (to % width - from % width, to / width - from / width)
+    is_blocked = is_wall[from] or is_wall[to] or (is_wall[from + across] and is_wall[to - across])
+    if is_blocked or across.abs() > 1 or down.abs() > 1 { return F64.infinity() }
+    10.0 * F64(across * across + down * down).sqrt()
+  }))
+
+  for via in 0..cell_count {
+    for from in 0..cell_count {
+      for to in 0..cell_count {
+        km[from][to] = min(km[from][to], km[from][via] + km[via][to])
+      }
+    }
+  }
+
+  km
+}
+
+data Tracked { sex: Sex, cell: Int, born: Int, territory: Int? = none }
+
+type Audit {
+  marks: Text,
+  km: List<List<F64>>,
+  cores: List<Size>,
+  living: Map<CatId, Tracked> = Map(),
+}
+
+fn Audit.place(self, cell: Int) -> Int { "AB".bytes.find(@marks[cell]) else 2 }
+
+fn Audit.heads(self, place: Int) -> Int { @living.count((_, cat) => @place(cat.cell) == place) }
+
+fn Audit.may_breed(self, she: Tracked, he: Tracked, now: Int) -> Bool {
+  (some(hers), some(his)) = (she.territory, he.territory) else return false
+  (she.sex, he.sex) == (:female, :male)
+    and now - max(she.born, he.born) >= 3 * 4
+    and @km[@cores[hers]][@cores[his]] <= 25.0
+}
+
+// Returns the books that the events add up to.
+fn Audit.replay(edit self, events: [Event], now: Int) -> List<Account> {
+  var books = List.filled_by(3, place => Account { opening: @heads(place) })
+  for event in events {
+    cell = event.spot.cell
+    match event.happening {
+      :founded => @living[event.cat] = Tracked { sex: event.sex, cell, born: -12 }
+      :born(mother, father) => {
+        expect @may_breed(@living[mother], @living[father], now)
+        expect cell == @living[mother].cell and not @living.has(event.cat)
+        @living[event.cat] = Tracked { sex: event.sex, cell, born: now }
+        books[@place(cell)].births += 1
+      }
+      :left_mother => expect 4 <= now - @living[event.cat].born <= 7
+      :walked => {
+        from = replace(edit @living[event.cat].cell, cell)
+        expect @km[from][cell] < F64.infinity()
+        if @place(from) != @place(cell) {
+          books[@place(from)].departures += 1
+          books[@place(cell)].arrivals += 1
+        }
+      }
+      :settled(territory) => {
+        expect @living[event.cat].cell == @cores[territory]
+        expect not @living.any((_, cat) => cat.sex == event.sex and cat.territory == territory)
+        @living[event.cat].territory = territory
+      }
+      :died(_) => {
+        dead = @living.swap_remove(event.cat) else panic("a cat died twice")
+        books[@place(dead.cell)].deaths += 1
+      }
+    }
+  }
+
+  for place in 0..books.size { books[place].closing = @heads(place) }
+  books
+}
+
+fn study_of(marks: Str) -> Study {
+  rows = List.filled_by(cell_count / width, row => marks[row * width..(row + 1) * width])
+  sketched_study(rows, [(2, 1), (1, 2)], steady_rates(3.0, 0.85))
+}
+
+test "every season of a future keeps the rules" (seed: u16, wants_closure: Bool) {
+  marks = random_map(seed)
+  study = study_of(marks)
+  is_closed = wants_closure and marks.has('0')
+  world = World.new(study, if is_closed { 0 } else { none })
+  var audit = Audit {
+    marks,
+    km: distances(marks.bytes.map(mark => mark == '#' or (is_closed and mark == '0'))),
+    cores: study.territories.all.map(territory => territory.core),
+  }
+
+  var played = Future.new(world, seed, 1)
+  _ = audit.replay(played.events, 0)
+  for now in 0..80 {
+    played.pass_season(world)
+    books = audit.replay(played.events, now)
+    expect played.population.accounts == books
+  }
+}
