@@ -17,6 +17,27 @@ pub spec fn Account.reconciles(self) -> Bool {
   @closing == @opening + @births - @deaths + @arrivals - @departures
 }
 
+// Joins the books of two periods in a row.
+pub fn Account.followed_by(self, next: Account) -> Account {
+  require next.opening == @closing
+  claim if @reconciles() and next.reconciles() { result.reconciles() }
+
+  Account { ..@plus(next), opening: @opening, closing: next.closing }
+}
+
+pub fn Account.plus(self, other: Account) -> Account {
+  claim if @reconciles() and other.reconciles() { result.reconciles() }
+
+  Account {
+    opening: @opening + other.opening,
+    births: @births + other.births,
+    deaths: @deaths + other.deaths,
+    arrivals: @arrivals + other.arrivals,
+    departures: @departures + other.departures,
+    closing: @closing + other.closing,
+  }
+}
+
 type Tenancy { has_female: Bool = false, has_male: Bool = false }
 
 spec fn head_count(living: [Cat], place: Int) -> Int {

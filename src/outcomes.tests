@@ -1,0 +1,43 @@
+import ./sketches { sketched_study, steady_rates }
+
+// Returns the emptyings, the resettlements and the seasons without a pair.
+fn tally(first: Standing, later: [Standing]) -> (Int, Int, Int) {
+  var outcome = Outcome.new(Account {}, first)
+  for standing in later { outcome.observe(standing) }
+  (outcome.emptyings, outcome.resettlements, outcome.pairless_seasons)
+}
+
+test "a range can empty and be resettled again and again" {
+  expect tally(:breeding, [:vacant, :vacant, :breeding, :breeding, :vacant]) == (2, 1, 3)
+}
+
+test "a lone cat keeps a range from emptying, but doesn't resettle it" {
+  expect tally(:breeding, [:remnant, :breeding]) == (0, 0, 1)
+  expect tally(:breeding, [:vacant, :remnant, :vacant]) == (1, 0, 3)
+}
+
+test "a range that starts vacant hasn't emptied, but can be resettled" {
+  expect tally(:vacant, [:vacant, :breeding]) == (0, 1, 1)
+}
+
+test "an empty range is resettled through a pass, unless that's closed" {
+  study = sketched_study(["AA0B"], [(2, 2), (0, 0)], steady_rates(5.0, 1.0))
+  open = play(World.new(study, none), 1, 1, 16)[1]
+
+  // The first cubs come of age as the twelfth season ends.
+  expect (open.resettlements, open.pairless_seasons, open.standing) == (1, 11, :breeding)
+  expect play(World.new(study, 0), 1, 1, 16)[1]
+    == Outcome { account: Account {}, standing: :vacant, is_empty: true, pairless_seasons: 16 }
+}
+
+test "the books cover the whole future" {
+  study = sketched_study(["AA"], [(2, 1)], steady_rates(5.0, 0.0))
+  outcome = play(World.new(study, none), 1, 1, 8)[0]
+  expect outcome.account == Account { opening: 3, births: 10, deaths: 13 }
+  expect outcome.emptyings == 1
+}
+
+test "a closure changes nothing in a range that's walled off from it" (seed: Int) {
+  study = sketched_study(["AA0BB#CCC"], [(2, 2), (1, 1), (3, 2)], steady_rates(2.0, 0.85))
+  expect play(World.new(study, 0), seed, 1, 60)[2] == play(World.new(study, none), seed, 1, 60)[2]
+}
