@@ -1,0 +1,45 @@
+import random
+
+const no_harm = List.filled(100, 0)
+
+// 100 futures whose harm swings above and below its mean.
+fn harms(mean: Int, swing: Int) -> List<Int> {
+  List.filled_by(100, future => if future % 2 == 0 { mean + swing } else { mean - swing })
+}
+
+// Returns each corridor with its rank.
+fn places(closed: [List<Int>]) -> List<(Size, Int)> {
+  rank(no_harm, closed).map(ranked => (ranked.corridor, ranked.rank))
+}
+
+test "clear differences are ranked, and equal effects are tied" {
+  expect places([harms(0, 0), harms(9, 1), harms(20, 1), harms(9, 1)])
+    == [(2, 1), (1, 2), (3, 2), (0, 4)]
+  expect places([]).is_empty()
+}
+
+test "a lead that's within the noise is a tie" {
+  expect places([harms(50, 0), harms(51, 10)]) == [(1, 1), (0, 1)]
+}
+
+test "a noisy corridor ties all those that it can't be told from" {
+  closed = [harms(52, 0), harms(51, 0), harms(50, 30)]
+  expect places(closed) == [(0, 1), (1, 1), (2, 1)]
+  expect rank(no_harm, closed).map(ranked => ranked.worse_than) == [[1], [], []]
+}
+
+test "corridors with no clear effect are tied" {
+  expect places([harms(2, 30), harms(-2, 30)]) == [(0, 1), (1, 1)]
+}
+
+test "pure noise raises a false alarm in at most one study of twenty" {
+  var rng = random.new(1), alarms = 0
+  for _ in 0..400 {
+    runs = List.filled_by(6, _ => List.filled_by(100, _ => rng.below(15).pow(2)))
+    if rank(runs[0], runs[1..]).any(ranked => ranked.rank > 1 or ranked.effect.is_clear()) {
+      alarms += 1
+    }
+  }
+
+  expect alarms <= 400 / 20
+}
