@@ -1,0 +1,125 @@
+// Runs the same futures with all corridors open and with each one closed, and sums them up.
+import json { Json }
+import parallel
+import ./cats { seasons_per_year }
+import ./future { World }
+import ./noise { Difference }
+import ./outcomes { Outcome }
+import ./population { Account }
+import ./ranking
+import ./study { Study }
+
+// The bound only keeps the arithmetic in range. No run that long would finish.
+pub type Count = Int where 1 <= it <= 1_000_000_000
+
+pub data Plan { futures: Count, years: Count, seed: Int }
+
+// The counts and the account are totals over all futures.
+pub data RangeSummary {
+  futures_emptied: Int,
+  emptyings: Int,
+  futures_resettled: Int,
+  resettlements: Int,
+  futures_ending_pairless: Int,
+  mean_pairless_years: F64,
+  account: Account,
+}
+
+pub data OpenRange { name: Text, territories: Int, summary: RangeSummary }
+pub data ChangedRange { name: Text, extra_pairless_years: Difference, summary: RangeSummary }
+
+pub data Closure {
+  corridor: Text,
+  rank: Int,
+  is_tied: Bool,
+  extra_pairless_years: Difference,
+  clearly_worse_than: List<Text>,
+  ranges: List<ChangedRange>,
+}
+
+// The closures are in the order of their ranks.
+pub data Forecast is Json { plan: Plan, ranges: List<OpenRange>, closures: List<Closure> }
+
+pub fn run(study: Study, plan: Plan) -> Forecast {
+  corridors = study.assumptions.corridors
+  open = run_trials(study, none, plan)
+  closed = List.filled_by(corridors.size, corridor => run_trials(study, corridor, plan))
+  ranked = ranking.rank(harms(open, plan), closed.map(trials => harms(trials, plan)))
+
+  ranges = List.filled_by(open.size, range => OpenRange {
+    name: open[range].name,
+    territories: study.territories.in_range(range).size,
+    summary: open[range].summary,
+  })
+
+  closures = ranked.map(entry => Closure {
+    corridor: corridors[entry.corridor].name,
+    rank: entry.rank,
+    is_tied: ranked.count(other => other.rank == entry.rank) > 1,
+    extra_pairless_years: in_years(entry.effect),
+    clearly_worse_than: entry.worse_than.map(other => corridors[other].name),
+    ranges: changes(open, closed[entry.corridor], corridors.size),
+  })
+
+  Forecast { plan, ranges, closures }
+}
+
+// One range in every future.
+type RangeTrials { name: Text, summary: RangeSummary, pairless_seasons: List<Int> }
+
+fn run_trials(study: Study, closed: Size?, plan: Plan) -> List<RangeTrials> {
+  world = World.new(study, closed)
+  futures = parallel.filled_by(plan.futures, at => {
+    outcomes.play(world, plan.seed, at + 1, plan.years * seasons_per_year)
+  })
+
+  List.filled_by(study.assumptions.ranges.size, range => {
+    of_range = futures.map(by_range => by_range[range])
+    RangeTrials {
+      name: study.assumptions.ranges[range].name,
+      summary: summarize(of_range),
+      pairless_seasons: of_range.map(outcome => outcome.pairless_seasons),
+    }
+  })
+}
+
+fn summarize(futures: [Outcome]) -> RangeSummary {
+  var account = Account {}
+  for outcome in futures { account = account.plus(outcome.account) }
+
+  pairless_seasons = futures.sum(outcome => outcome.pairless_seasons)
+  RangeSummary {
+    futures_emptied: futures.count(outcome => outcome.emptyings > 0),
+    emptyings: futures.sum(outcome => outcome.emptyings),
+    futures_resettled: futures.count(outcome => outcome.resettlements > 0),
+    resettlements: futures.sum(outcome => outcome.resettlements),
+    futures_ending_pairless: futures.count(outcome => outcome.standing != :breeding),
+    mean_pairless_years: F64(pairless_seasons) / F64(futures.size * seasons_per_year),
+    account,
+  }
+}
+
+// A future's harm is the time that its ranges spend without a breeding pair. Each range counts the
+// same whatever its size, so the small ones, which lose their pairs, decide the ranking.
+fn harms(ranges: [RangeTrials], plan: Plan) -> List<Int> {
+  List.filled_by(plan.futures, at => ranges.sum(range => range.pairless_seasons[at]))
+}
+
+fn changes(open: [RangeTrials], closed: [RangeTrials], corridor_count: Int) -> List<ChangedRange> {
+  deviations = noise.deviations_needed(corridor_count * open.size)
+  List.filled_by(open.size, range => {
+    extra = noise.compare(closed[range].pairless_seasons, open[range].pairless_seasons, deviations)
+    ChangedRange {
+      name: open[range].name,
+      extra_pairless_years: in_years(extra),
+      summary: closed[range].summary,
+    }
+  })
+}
+
+fn in_years(seasons: Difference) -> Difference {
+  Difference {
+    mean: seasons.mean / F64(seasons_per_year),
+    noise: seasons.noise / F64(seasons_per_year),
+  }
+}
