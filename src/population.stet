@@ -17,6 +17,11 @@ pub spec fn Account.reconciles(self) -> Bool {
   @closing == @opening + @births - @deaths + @arrivals - @departures
 }
 
+// The counts in the order that tables show them.
+pub fn Account.columns(self) -> List<Int> {
+  [@opening, @births, @deaths, @arrivals, @departures, @closing]
+}
+
 // Joins the books of two periods in a row.
 pub fn Account.followed_by(self, next: Account) -> Account {
   require next.opening == @closing

@@ -1,0 +1,85 @@
+import ./forecast { ChangedRange, OpenRange, RangeSummary }
+import ./population { Account }
+
+const when_open = RangeSummary {
+  futures_emptied: 20,
+  emptyings: 30,
+  futures_resettled: 10,
+  resettlements: 15,
+  futures_ending_pairless: 12,
+  mean_pairless_years: 4.5,
+  account: Account {
+    opening: 400,
+    births: 2000,
+    deaths: 1900,
+    arrivals: 70,
+    departures: 60,
+    closing: 510,
+  },
+}
+
+const when_closed = RangeSummary {
+  ..when_open,
+  futures_emptied: 40,
+  futures_resettled: 0,
+  futures_ending_pairless: 45,
+}
+
+fn closure(corridor: Str, rank: Int, mean: F64, clearly_worse_than: [Text]) -> Closure {
+  extra_pairless_years = Difference { mean, noise: 0.5 }
+  ranges: List<ChangedRange> = [
+    ChangedRange { name: "Ала-Тоо", extra_pairless_years, summary: when_closed },
+  ]
+  Closure { corridor, rank, is_tied: rank > 1, extra_pairless_years, clearly_worse_than, ranges }
+}
+
+test "each figure is under its heading" {
+  found = Forecast {
+    plan: Plan { futures: 100, years: 50, seed: 7 },
+    ranges: [OpenRange { name: "Ала-Тоо", territories: 3, summary: when_open }],
+    closures: [
+      closure("High", 1, 6.0, ["Mid", "Low"]),
+      closure("Mid", 2, 0.25, ["Low"]),
+      closure("Low", 2, -1.0, []),
+    ],
+  }
+
+  expect text(found) == """
+    100 futures of 50 years, seed 7
+
+    RANGES, WITH EVERY CORRIDOR OPEN
+    Percentages are shares of futures. Times and years are means. Pairless: no female there can breed.
+
+    Range    Territories  Empties  Times  Resettled  Times  Ends pairless  Pairless years
+    Ала-Тоо            3    20.0%   0.30      10.0%   0.15          12.0%            4.50
+
+    CATS, SUMMED OVER THOSE FUTURES
+
+    Range    Start  + Births  - Deaths  + Arrivals  - Departures  = End
+    Ала-Тоо    400     2,000     1,900          70            60    510
+
+    CORRIDORS, MOST HARMFUL LOSS FIRST
+    Harm is the pairless years that closing one adds, over all ranges. Noise is what chance could give.
+
+    Rank      Corridor   Harm  Noise  Effect
+    1         High      +6.00  ±0.50  loss harms
+    2 (tied)  Mid       +0.25  ±0.50  within noise
+    2 (tied)  Low       -1.00  ±0.50  loss helps
+    Within their tie, losing Mid is clearly worse than losing Low.
+
+    WHAT EACH CLOSURE CHANGES
+    A range is listed if its pairless years change by more than noise.
+
+    Closing  Range          Empties     Resettled  Ends pairless  Pairless years
+    High     Ала-Тоо  20.0% → 40.0%  10.0% → 0.0%  12.0% → 45.0%           +6.00
+    Mid      (none)
+    Low      Ала-Тоо  20.0% → 40.0%  10.0% → 0.0%  12.0% → 45.0%           -1.00
+
+    """
+}
+
+test "only never is 0%, and only always is 100%" {
+  plan = Plan { futures: 10_000, years: 1, seed: 1 }
+  expect [0, 1, 9999, 10_000].map(futures => share(futures, plan))
+    == ["0.0%", "<0.1%", ">99.9%", "100.0%"]
+}
