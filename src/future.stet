@@ -5,20 +5,20 @@ import ./cats { Cat, CatId, Sex, Spot, Time, seasons_per_year }
 import ./pairs { Pair }
 import ./population { Population }
 import ./study { Study }
-import ./terrain { Cell, Terrain }
+import ./terrain { Cell }
 import ./territories { Reach, TerritoryId }
-import ./walking { Gait }
+import ./walking { Footing, Gait }
 
 // A study with all its corridors open, or with one of them closed.
-pub type World { pub readonly study: read Study, land: Terrain, reach: Reach }
+pub type World { pub readonly study: read Study, footing: Footing, reach: Reach }
 
 pub fn World.new(study: Study, closed: Size?) -> World {
   land = if closed is some(corridor) { study.land.closing(corridor) } else { study.land }
   reach = study.territories.reach(land, study.assumptions.movement.mate_reach_km)
-  World { study, land, reach }
+  World { study, footing: Footing.new(land), reach }
 }
 
-fn World.spot(self, cell: Cell) -> Spot { Spot { cell, place: @land.cells[cell].place } }
+fn World.spot(self, cell: Cell) -> Spot { Spot { cell, place: @study.land.cells[cell].place } }
 
 pub type Cause = chance | old_age | orphaned
 
@@ -180,7 +180,7 @@ fn Future.disperse(edit self, world: World) {
 
     gait = Gait { km, straight_km: movement.straight_km }
     var luck = cat.luck(:walking, @now)
-    end = walking.walk(world.land, cat.spot.cell, gait, edit luck, cell => {
+    end = world.footing.walk(cat.spot.cell, gait, edit luck, cell => {
       @vacancy(world, cell, cat.sex) is not none
     })
 

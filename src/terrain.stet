@@ -37,6 +37,11 @@ pub fn Terrain.step_metres(self, heading: Heading) -> F64 {
   if heading % 2 == 0 { @extent.cell_metres } else { @extent.cell_metres * 2.0.sqrt() }
 }
 
+// The cell next to `from`, which the caller knows to be on the map.
+pub fn Terrain.neighbour(self, from: Cell, heading: Heading) -> Cell {
+  from + southward[heading] * @extent.columns + eastward[heading]
+}
+
 // Returns none if the map's edge or a solid barrier is in the way.
 pub fn Terrain.step(self, from: Cell, heading: Heading) -> Step? {
   claim if result is some(step) { @cells[step.to].barrier < solid }
@@ -45,7 +50,7 @@ pub fn Terrain.step(self, from: Cell, heading: Heading) -> Step? {
   row = from / @extent.columns + southward[heading]
   if not (0 <= column < @extent.columns and 0 <= row < @extent.rows) { return none }
 
-  to = row * @extent.columns + column
+  to = @neighbour(from, heading)
   var barrier = @cells[to].barrier
   if barrier >= solid { return none }
 

@@ -12,9 +12,28 @@ const veers: [Int; 8] = [0, 1, -1, 2, -2, 3, -3, 4]
 // `straight_km` is the mean distance after which the cat picks a new heading.
 pub data Gait { km: Kilometres, straight_km: Positive }
 
+// For each cell and heading, the chance that a cat is willing to take that step. Walking takes most
+// of a run's time, so these are worked out once.
+pub type Footing { land: Terrain, willingness: List<[F64; 8]> }
+
+pub fn Footing.new(take land: Terrain) -> Footing {
+  var willingness = List.filled(land.cells.size, [0.0; 8])
+  for from, edit by_heading in willingness {
+    for heading in 0..8 {
+      step = land.step(from, heading) else continue
+      by_heading[heading] =
+        min(appeal(land, step.to) / appeal(land, from), 1.0) * (1.0 - step.barrier)
+    }
+  }
+
+  Footing { land, willingness }
+}
+
+fn appeal(land: Terrain, cell: Cell) -> F64 { max(land.cells[cell].habitat, least_appeal) }
+
 // Returns the first cell on the way that `stops_at` accepts, or else where the distance runs out.
-pub fn walk(
-  land: Terrain,
+pub fn Footing.walk(
+  self,
   start: Cell,
   gait: Gait,
   edit rng: Rng,
@@ -29,8 +48,8 @@ pub fn walk(
     }
 
     // A cat that's turned back on every side loses the time that a step would have taken.
-    (next, next_heading) = choose_step(land, cell, heading, edit rng) else (cell, heading)
-    length = land.step_metres(next_heading)
+    (next, next_heading) = @choose_step(cell, heading, edit rng) else (cell, heading)
+    length = @land.step_metres(next_heading)
 
     // The last step is taken by chance, so that large cells don't lengthen or shorten the mean
     // walk.
@@ -44,18 +63,14 @@ pub fn walk(
   cell
 }
 
-fn choose_step(land: Terrain, from: Cell, heading: Heading, edit rng: Rng) -> (Cell, Heading)? {
+fn Footing.choose_step(self, from: Cell, heading: Heading, edit rng: Rng) -> (Cell, Heading)? {
   // One draw serves all directions, or a cat that faces a fence would get three tries at it.
   caution = rng.float()
   side = if rng.chance(0.5) { 1 } else { -1 }
   for veer in veers {
     tried = (heading + side * veer).floor_mod(8)
-    step = land.step(from, tried) else continue
-    willingness = min(appeal(land, step.to) / appeal(land, from), 1.0) * (1.0 - step.barrier)
-    if caution < willingness { return (step.to, tried) }
+    if caution < @willingness[from][tried] { return (@land.neighbour(from, tried), tried) }
   }
 
   none
 }
-
-fn appeal(land: Terrain, cell: Cell) -> F64 { max(land.cells[cell].habitat, least_appeal) }

@@ -3,20 +3,22 @@ import ./sketches { sketch }
 // Counts how many of 1,000 walks from `start` reach a cell that `is_goal` accepts.
 fn successes(land: Terrain, start: Cell, km: Kilometres, is_goal: fn(Cell) -> Bool) -> Int {
   var rng = random.new(1)
+  footing = Footing.new(land)
   gait = Gait { km, straight_km: 20.0 }
-  List.filled_by(1000, _ => walk(land, start, gait, edit rng, is_goal)).count(is_goal)
+  List.filled_by(1000, _ => footing.walk(start, gait, edit rng, is_goal)).count(is_goal)
 }
 
 test "a walk ends at the first cell that suits, even where it began" {
   var rng = random.new(1)
   goal = each(0, 2)
   gait = Gait { km: 5000.0, straight_km: 20.0 }
-  expect walk(sketch(["....."]), 0, gait, edit rng, cell => cell >= goal) == goal
+  expect Footing.new(sketch(["....."])).walk(0, gait, edit rng, cell => cell >= goal) == goal
 }
 
 test "a straight walk covers its distance, and part of a step counts by chance" {
   var rng = random.new(1)
-  expect walk(sketch(["........"]), 0, Gait { km: 50.0, straight_km: 1e9 }, edit rng, _ => false)
+  expect Footing.new(sketch(["........"]))
+      .walk(0, Gait { km: 50.0, straight_km: 1e9 }, edit rng, _ => false)
     == 5
   expect successes(sketch([".."]), 0, 0.0, cell => cell == 1) == 0
   expect 250 < successes(sketch([".."]), 0, 3.0, cell => cell == 1) < 350
