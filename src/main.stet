@@ -3,6 +3,7 @@ import io
 import json
 import system
 import ./forecast { Count, Plan }
+import ./history { Choice }
 import ./report
 import ./study { Study }
 
@@ -10,6 +11,8 @@ import ./study { Study }
 // folder with study.json, habitat.asc, prey.asc, barriers.asc, ranges.asc and corridors.asc.
 type Command =
   | rank(study: cli.File, Rank)  // rank the corridors over many futures
+  | ledger(study: cli.File, OneFuture)  // print one future's counts for each season, as CSV
+  | follow(study: cli.File, cat: Int?, OneFuture)  // tell the lives in one future, or one cat's
 
 data Rank {
   futures: Count = 1000,  // how many futures to run
@@ -18,7 +21,16 @@ data Rank {
   json: Bool,             // print every figure as JSON
 }
 
+data OneFuture {
+  future: Count = 1,  // which of rank's futures to play
+  years: Count = 50,  // how long it lasts
+  seed: Int = 1,      // the seed that rank was given
+  close: Text?,       // the name of a corridor to close
+}
+
 Command is cli.Cli
+
+type NoSuchCorridor { name: Text }
 
 fn read_study(folder: cli.File) -> Study {
   study.load(name => io.read_text("{folder.path()}/{name}"))
@@ -35,9 +47,34 @@ fn rank(loaded: Study, options: Rank) {
   io.with_stdout(add => add(output))
 }
 
+fn choose(loaded: Study, options: OneFuture) -> Choice {
+  var choice = Choice {
+    seed: options.seed,
+    number: options.future,
+    years: options.years,
+    closed: none,
+  }
+
+  if options.close is some(name) {
+    position = loaded.assumptions.corridors.find_where(corridor => corridor.name == name)
+      else fail NoSuchCorridor { name }
+    choice.closed = position
+  }
+
+  choice
+}
+
 fn run(command: Command) {
   match command {
     :rank(folder, options) => rank(read_study(folder), options)
+    :ledger(folder, options) => {
+      loaded = read_study(folder)
+      io.with_stdout(add => history.ledger(loaded, choose(loaded, options), text => add(text)))
+    }
+    :follow(folder, cat, options) => {
+      loaded = read_study(folder)
+      io.with_stdout(add => history.diary(loaded, choose(loaded, options), cat, text => add(text)))
+    }
   }
 }
 
@@ -48,6 +85,8 @@ fn main() -> u8 {
       study.Problem(problem) =>
         io.report(1, "leopards: {problem.file}: {system.unquoted_line(problem.reason)}")
       io.Error(error) => io.report(1, "leopards: {error}")
+      NoSuchCorridor(missing) => io.report(2, "leopards: no corridor is named {missing.name}")
+      history.NoSuchCat(missing) => io.report(2, "leopards: this future has no cat {missing.id}")
     }
   }
 

@@ -53,3 +53,43 @@ test "a wrong study exits with 1, and a wrong option with 2" with scenarios {
     }
   })
 }
+
+test "ledger prints each place's books for each season" with scenarios {
+  with_study(() => {
+    lines = run_command("ledger strip --years 2").stdout.lines().map(line => "{line}")
+    expect lines.size == 1 + 2 * 4 * 3
+    expect lines[..5].join("\n") == """
+      year,season,range,start,births,deaths,arrivals,departures,end
+      1,spring,West,4,10,0,0,0,14
+      1,spring,East,0,0,0,0,0,0
+      1,spring,between ranges,0,0,0,0,0,0
+      1,summer,West,14,0,0,0,0,14
+      """
+  })
+}
+
+test "follow tells of cats that reach East, unless the pass is closed" with scenarios {
+  with_study(() => {
+    expect run_command("follow strip --years 4").stdout
+      .contains("claims territory 1 (East, row 1, column 4)")
+    closed = run_command("follow strip --years 4 --close Pass")
+    expect closed.stdout.contains("(West") and not closed.stdout.contains("(East")
+  })
+}
+
+test "follow can keep to one cat and the births of its cubs" with scenarios {
+  with_study(() => {
+    printed = run_command("follow strip 1 --years 1").stdout
+    expect printed.starts_with("Start: female 1 is one of the first adults (West, row 1, column ")
+    expect printed.lines().size == 7 and printed.count("is born to female 1 and male") == 5
+  })
+}
+
+test "an unknown corridor or cat is refused" with scenarios {
+  with_study(() => {
+    expect run_command("ledger strip --close Ford")
+      == CommandResult { exit_code: 2, stderr: "leopards: no corridor is named Ford\n" }
+    expect run_command("follow strip 15 --years 1")
+      == CommandResult { exit_code: 2, stderr: "leopards: this future has no cat 15\n" }
+  })
+}

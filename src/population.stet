@@ -57,7 +57,7 @@ pub type Population {
   pub readonly cats: List<Cat>,          // In the order of their ids.
   pub readonly accounts: List<Account>,  // By place.
   tenancies: List<Tenancy>,              // By territory.
-  last_id: CatId,
+  pub readonly last_id: CatId,
 }
   // Every cat is on some place's books, and those books reconcile with a count of heads.
   claim every cat in @cats { cat.spot.place < @accounts.size }
