@@ -4,7 +4,7 @@ import ./assumptions { Kilometres, Positive }
 import ./terrain { Cell, Heading, Terrain }
 
 // Cats do cross open valleys, so even the worst habitat isn't a wall.
-const least_appeal = 0.05
+const least_appeal = 0.01
 
 // Straight on, and then further and further to either side.
 const veers: [Int; 8] = [0, 1, -1, 2, -2, 3, -3, 4]

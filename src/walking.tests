@@ -35,6 +35,12 @@ test "cats are slow to leave good habitat for poor, and quick to return" {
   expect successes(land, 1, 10.0, cell => cell == 0) == 1000
 }
 
+test "a rare cat strikes out across land with no habitat at all" {
+  var land = sketch([".."])
+  land.cells[1].habitat = 0.0
+  expect 0 < successes(land, 0, 10.0, cell => cell == 1) < 25
+}
+
 test "cats find the gap in a slanting wall, unless it's closed" {
   land = sketch(["AAA#", "AA0B", "A#BB", "#BBB"])
   expect successes(land, 0, 300.0, cell => land.cells[cell].place == 1) > 500
