@@ -1,0 +1,52 @@
+#!/usr/bin/env python3
+"""Runs the built program on the example study."""
+import csv
+import json
+import os
+import subprocess
+from collections import Counter, defaultdict
+from pathlib import Path
+
+STUDY = Path(__file__).resolve().parent.parent / "examples" / "five-ranges"
+
+
+def run(command, *options):
+    return subprocess.check_output([os.environ["PROGRAM"], command, STUDY, *options], text=True)
+
+
+def check_ranking():
+    """The only passes to the two smallest ranges matter most, on every run."""
+    printed = run("rank", "--futures", "300", "--json")
+    assert printed == run("rank", "--futures", "300", "--json")
+    closures = json.loads(printed)["closures"]
+    assert {closure["corridor"] for closure in closures[:2]} == {"Juniper Gap", "Marmot Pass"}
+    assert closures[2]["rank"] == 3
+
+
+def check_ledgers(ranges, *options):
+    """The ledgers of three futures reconcile, and add up to what rank reported for them."""
+    totals = defaultdict(Counter)
+    for future in "123":
+        count = {}
+        for row in csv.DictReader(run("ledger", "--future", future, *options).splitlines()):
+            name, start, end = row["range"], int(row["start"]), int(row["end"])
+            flows = {key: int(row[key]) for key in ("births", "deaths", "arrivals", "departures")}
+            births, deaths, arrivals, departures = flows.values()
+            assert end == start + births - deaths + arrivals - departures, row
+            if name in count:
+                assert start == count[name], row
+            else:
+                totals[name]["opening"] += start
+            count[name] = end
+            totals[name].update(flows)
+        for name, end in count.items():
+            totals[name]["closing"] += end
+    for reported in ranges:
+        assert reported["summary"]["account"] == dict(totals[reported["name"]]), reported
+
+
+check_ranking()
+forecast = json.loads(run("rank", "--futures", "3", "--seed", "9", "--json"))
+check_ledgers(forecast["ranges"], "--seed", "9")
+for closure in forecast["closures"]:
+    check_ledgers(closure["ranges"], "--seed", "9", "--close", closure["corridor"])
