@@ -1,5 +1,14 @@
 # Notes
 
+## Open questions
+- **What does "most endanger" measure?** We rank by the years that ranges spend without a breeding
+  pair. Counting emptyings would reward a closure, since a range that's cut off can only empty once.
+- **Is a range with only passing cats empty, and can a lone cat resettle it?** We say that it's
+  empty, and that resettling takes a female who can breed.
+- **Can a male without a territory father cubs?** We say no.
+- **Are the ages and defaults right for Kyrgyzstan?** The spec gives none. Those in README.md are
+  rough guesses that a biologist should review.
+
 ## Rules that must always hold
 1. Every range's count reconciles exactly with its births, deaths, arrivals and departures.
 2. A female breeds only when she holds a territory within reach of an adult male.
@@ -8,3 +17,21 @@
 5. No cat walks or mates through a solid barrier or a closed corridor.
 6. The same study and seed give the same report, and closing a corridor that no cat can reach
    changes nothing.
+
+## Other rules that a user would notice
+- A season has births, then deaths, then cubs leaving, then walks. Older wanderers walk first.
+- There's no pregnancy: a female's mate has to be within reach in the spring that she gives birth.
+- A litter is one cub plus a binomial draw of up to four more, each as likely female as male.
+- An orphan under a year old dies. An older one sets out on its own at once.
+- The first adults are 3 to 10 years old, in territories drawn at random for each future. A study
+  that starts more of one sex in a range than it has territories is refused.
+- A range's count includes its cubs and wanderers. A cat that crosses a range within one season is
+  neither an arrival nor a departure there.
+- A range that starts with no cats hasn't emptied, but can be resettled.
+- A cell in both a range and a corridor belongs to the corridor, and no territory includes it.
+- A partial barrier applies at each of its cells that a cat enters. It doesn't divide a territory or
+  shorten a mate's reach, and nor does poor habitat shorten that reach.
+- For walking, habitat below 0.01 counts as 0.01. The map's edge is a wall.
+- Two corridors whose harms are both within noise are always tied.
+- The changes to single ranges are tested for noise as a family of their own, apart from the
+  ranking. So a range can change clearly while the corridor's whole harm is within noise.

@@ -2,3 +2,95 @@
 
 Follows simulated snow leopards as they claim territories and disperse between mountain ranges, and
 ranks the corridors whose loss would most endanger small populations.
+
+    stet build -o tmp/leopards
+    tmp/leopards rank examples/five-ranges
+
+That plays 1,000 futures of 50 years with every corridor open, and the same futures with each one
+closed. It reports how often each range empties and is resettled, what each closure changes, and:
+
+    Rank      Corridor          Harm  Noise  Effect
+    1         Juniper Gap     +11.76  ±1.80  loss harms
+    2         Marmot Pass      +8.24  ±1.51  loss harms
+    3 (tied)  Shepherd's Col   +2.40  ±0.84  loss harms
+    3 (tied)  Eagle Pass       +1.99  ±0.90  loss harms
+    5         Ibex Saddle      +0.64  ±0.77  within noise
+
+`rank` takes `--futures`, `--years`, `--seed` and `--json`. To look inside one of its futures, print
+each season's counts as CSV, the diary of all its cats, or the life of one:
+
+    tmp/leopards ledger examples/five-ranges --future 7 --close "Juniper Gap"
+    tmp/leopards follow examples/five-ranges --years 3
+    tmp/leopards follow examples/five-ranges 104
+
+The example's map and rates are invented. It takes 5 seconds on four cores, and a map the size of
+Kyrgyzstan, in 1 km cells with eight corridors, about 3½ minutes and 80 MB. A study that can't be
+read or is wrong exits with 1, and a wrong command line with 2.
+
+## Reading the report
+- A range **empties** when no cat holds a territory there. It's **resettled** when it next has a
+  female who can breed. It's **pairless** whenever it has no such female.
+- A corridor's **harm** is the mean number of pairless years that closing it adds, summed over the
+  ranges. Large ranges seldom lose their last pair, so the small ones decide it.
+- **Noise** is the largest harm that chance could plausibly give, by a paired sign-flip test at 5%
+  with Bonferroni's correction. More futures shrink it. It doesn't measure errors in your inputs.
+- A corridor ranks above another only if their difference passes that test too. Otherwise they're
+  **tied**, along with any that lie between them.
+
+## Writing a study
+A study is a folder like [examples/five-ranges](examples/five-ranges). Its five ESRI ASCII grids,
+which QGIS and ArcGIS export, must cover the same cells, in a projection measured in metres.
+
+| File | Each cell holds | No data means |
+|-|-|-|
+| habitat.asc | its suitability, from 0 to 1 | no cat can enter |
+| prey.asc | prey animals per km² | 0 |
+| barriers.asc | the chance that it turns a cat back, from 0 to 1 | 0 |
+| ranges.asc | the id of its range, or 0 | 0 |
+| corridors.asc | the id of its corridor, or 0 | 0 |
+
+Closing a corridor makes its cells impassable. Cats may still walk round it, so draw it across the
+whole pass. study.json has the rest:
+
+| Key | Meaning | Default |
+|-|-|-|
+| `ranges` | each one's `id`, `name`, and the adult `females` and `males` that it starts with | |
+| `corridors` | each one's `id` and `name` | |
+| `rates.birth` | the yearly chance of a litter, for a female who can breed and has no cubs | |
+| `rates.litter_size` | the mean litter, from 1 to 5 | |
+| `rates.cub_survival`, `wanderer_survival`, `resident_survival` | the yearly survival of cats with their mother, without a territory, and with one | |
+| `territory.prey` | the prey animals that a territory needs | 200 |
+| `territory.min_habitat` | the poorest habitat that it may include | 0.3 |
+| `territory.max_km2` | its largest area | 500 |
+| `movement.female_walk_km`, `male_walk_km` | how far a wanderer walks in a season | 60, 120 |
+| `movement.straight_km` | the mean distance before it picks a new heading | 20 |
+| `movement.mate_reach_km` | the longest walk between the cores of mates' territories | 25 |
+
+Each rate is `{"low": …, "high": …}`, and each future draws its own value evenly between the two.
+The defaults are rough guesses, so replace them with field data.
+
+## The model
+Each range is divided into fixed territories, grown from its richest cells until they hold enough
+prey. A cell is never split, so use cells much smaller than a territory. One female and one male can
+hold each. Cubs are born in spring, leave their mother after seven seasons, breed from three years
+and die by fifteen. A wanderer walks until it enters a territory that's vacant for its sex, and
+keeps that for life. It steps onto poorer habitat with a chance equal to the ratio of the two
+suitabilities, and otherwise veers aside. Inbreeding, harsh years and changes in prey aren't
+modelled, so the risk to small ranges is probably understated.
+
+## What's proved, and what's tested
+Proved for every input:
+- In every season, each range's books reconcile and match the cats that are in it. Counting the
+  land between ranges, there are as many arrivals as departures.
+- A cub is born only to an adult female with a territory, when an adult male holds one that's listed
+  as within reach of it. Measuring that reach is only tested.
+- No two females, and no two males, hold the same territory.
+- Two corridors that the noise test didn't separate get the same rank. The test itself, and
+  matching its results and the ranks to the corridors, are only tested.
+
+Checked on every run of `rank`: each season's books open with the count that the last closed with.
+
+Only tested: reading a study; the rates and ages; that no cat walks or mates through a solid barrier
+or a closed corridor; counting emptyings and resettlements; that a seed repeats its results; and
+adding up and printing the reports. src/audit.tests replays futures on generated maps, with its own
+books and distances.
