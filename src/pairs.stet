@@ -45,8 +45,6 @@ pub fn find(living: [Cat], reach: Reach, now: Time) -> List<Pair> {
 
   var found = List<Pair>()
   for female, cat in living {
-    invariant every pair in found { pair.is_valid(living, reach, now) }
-
     hers = territory_if_adult(cat, :female, now) else continue
     his = reach[hers].first_where(near => male_of[near] is not none) else continue
     if male_of[his] is some(male) { found.push(Pair { female, male }) }

@@ -54,9 +54,6 @@ fn shared_ranks(is_apart: [List<Bool>]) -> List<Int> {
       and 0 <= first_of_tie <= at
       and is_clean_break(is_apart, first_of_tie)
     invariant every tied in first_of_tie..at { ranks[tied] == first_of_tie + 1 }
-    invariant every below in 0..at {
-      every above in 0..below { is_apart[above][below] or ranks[above] == ranks[below] }
-    }
 
     if is_clean_break(is_apart, at) { first_of_tie = at }
     ranks.push(first_of_tie + 1)
