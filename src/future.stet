@@ -10,7 +10,7 @@ import ./territories { Reach, TerritoryId }
 import ./walking { Footing, Gait }
 
 // A study with all its corridors open, or with one of them closed.
-pub type World { pub readonly study: read Study, footing: Footing, reach: Reach }
+pub type World { pub readonly study: read Study, footing: Footing, pub readonly reach: Reach }
 
 pub fn World.new(study: Study, closed: Size?) -> World {
   land = if closed is some(corridor) { study.land.closing(corridor) } else { study.land }

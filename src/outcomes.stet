@@ -1,5 +1,6 @@
 // What becomes of each range in one future.
 import ./future { Future, World }
+import ./pairs { has_mate }
 import ./population { Account }
 
 // How a range stands at the end of a season. Cats that are only passing through don't count.
@@ -38,6 +39,21 @@ fn Outcome.observe(edit self, standing: Standing) {
 
 // By place.
 fn standings(played: Future, world: World) -> List<Standing> {
+  claim result.size == played.population.accounts.size
+
+  // A place is breeding just when a female there has a mate, wherever he lives.
+  claim every place, standing in result {
+    (standing == :breeding) == any she in played.population.cats {
+      she.spot.place == place and has_mate(she, played.population.cats, world.reach, played.now)
+    }
+  }
+
+  // Only a cat with a territory keeps a place from being vacant.
+  claim every place, standing in result {
+    (standing != :vacant)
+      == any cat in played.population.cats { cat.spot.place == place and cat.role is :resident(_) }
+  }
+
   living = played.population.cats
   var found = List.filled(played.population.accounts.size, Standing.vacant)
   for cat in living {

@@ -30,6 +30,13 @@ test "an empty range is resettled through a pass, unless that's closed" {
     == Outcome { account: Account {}, standing: :vacant, is_empty: true, pairless_seasons: 16 }
 }
 
+test "a pair that spans two ranges counts for the female's" {
+  study = sketched_study(["AB"], [(1, 0), (0, 1)], steady_rates(1.0, 1.0))
+  by_range = play(World.new(study, none), 1, 1, 4)
+  expect by_range.map(outcome => outcome.standing) == [:breeding, :remnant]
+  expect by_range.map(outcome => outcome.pairless_seasons) == [0, 4]
+}
+
 test "the books cover the whole future" {
   study = sketched_study(["AA"], [(2, 1)], steady_rates(5.0, 0.0))
   outcome = play(World.new(study, none), 1, 1, 8)[0]
