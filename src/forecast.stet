@@ -41,6 +41,14 @@ pub data Closure {
 pub data Forecast is Json { plan: Plan, ranges: List<OpenRange>, closures: List<Closure> }
 
 pub fn run(study: Study, plan: Plan) -> Forecast {
+  // Every range's totals reconcile, with all corridors open and with each one closed.
+  claim result.ranges.size == study.assumptions.ranges.size
+  claim every range in result.ranges { range.summary.account.reconciles() }
+  claim every closure in result.closures {
+    closure.ranges.size == result.ranges.size
+      and every range in closure.ranges { range.summary.account.reconciles() }
+  }
+
   corridors = study.assumptions.corridors
   open = run_trials(study, none, plan)
   closed = List.filled_by(corridors.size, corridor => run_trials(study, corridor, plan))
@@ -68,6 +76,9 @@ pub fn run(study: Study, plan: Plan) -> Forecast {
 type RangeTrials { name: Text, summary: RangeSummary, pairless_seasons: List<Int> }
 
 fn run_trials(study: Study, closed: Size?, plan: Plan) -> List<RangeTrials> {
+  claim result.size == study.assumptions.ranges.size
+  claim every range in result { range.summary.account.reconciles() }
+
   world = World.new(study, closed)
   futures = parallel.filled_by(plan.futures, at => {
     outcomes.play(world, plan.seed, at + 1, plan.years * seasons_per_year)
@@ -84,6 +95,9 @@ fn run_trials(study: Study, closed: Size?, plan: Plan) -> List<RangeTrials> {
 }
 
 fn summarize(futures: [Outcome]) -> RangeSummary {
+  claim result.account.is_total_of(futures.map(outcome => outcome.account))
+  claim if every outcome in futures { outcome.account.reconciles() } { result.account.reconciles() }
+
   var account = Account {}
   for outcome in futures { account = account.plus(outcome.account) }
 

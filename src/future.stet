@@ -82,6 +82,12 @@ fn Future.settle(edit self, at: Size, territory: TerritoryId) {
 }
 
 pub fn Future.pass_season(edit self, world: World) {
+  // Each season's books open with the counts that the last one's closed with.
+  claim @population.accounts.size == (old @population).accounts.size
+  claim every place, account in @population.accounts {
+    account.opening == (old @population).accounts[place].closing
+  }
+
   @events.clear()
   @population.begin_period()
   if cats.season_of(@now) == :spring { @breed(world) }

@@ -66,6 +66,8 @@ fn standings(played: Future, world: World) -> List<Standing> {
 
 // Returns an outcome for each range.
 pub fn play(world: World, seed: Int, number: Int, seasons: Int) -> List<Outcome> {
+  claim every outcome in result { outcome.account.reconciles() }
+
   var played = Future.new(world, seed, number)
   at_first = standings(played, world)
   var outcomes = List.filled_by(world.study.land.range_count, range => {
@@ -73,6 +75,13 @@ pub fn play(world: World, seed: Int, number: Int, seasons: Int) -> List<Outcome>
   })
 
   for _ in 0..seasons {
+    // The books so far close with the population's own, and so with a count of its heads.
+    invariant outcomes.size <= played.population.accounts.size
+      and every range, outcome in outcomes {
+        outcome.account.reconciles()
+          and outcome.account.closing == played.population.accounts[range].closing
+      }
+
     played.pass_season(world)
     latest = standings(played, world)
     for range, edit outcome in outcomes {

@@ -17,6 +17,15 @@ pub spec fn Account.reconciles(self) -> Bool {
   @closing == @opening + @births - @deaths + @arrivals - @departures
 }
 
+pub spec fn Account.is_total_of(self, parts: [Account]) -> Bool {
+  @opening == parts.sum(part => part.opening)
+    and @births == parts.sum(part => part.births)
+    and @deaths == parts.sum(part => part.deaths)
+    and @arrivals == parts.sum(part => part.arrivals)
+    and @departures == parts.sum(part => part.departures)
+    and @closing == parts.sum(part => part.closing)
+}
+
 // The counts in the order that tables show them.
 pub fn Account.columns(self) -> List<Int> {
   [@opening, @births, @deaths, @arrivals, @departures, @closing]
@@ -24,7 +33,7 @@ pub fn Account.columns(self) -> List<Int> {
 
 // Joins the books of two periods in a row.
 pub fn Account.followed_by(self, next: Account) -> Account {
-  require next.opening == @closing
+  proved require next.opening == @closing
   claim if @reconciles() and next.reconciles() { result.reconciles() }
 
   Account { ..@plus(next), opening: @opening, closing: next.closing }
