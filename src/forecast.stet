@@ -40,6 +40,24 @@ pub data Closure {
 // The closures are in the order of their ranks.
 pub data Forecast is Json { plan: Plan, ranges: List<OpenRange>, closures: List<Closure> }
 
+// Whether the futures with one of the named corridors closed can be told from those with the other.
+spec fn futures_separate(study: Study, plan: Plan, one_name: Str, other_name: Str) -> Bool {
+  opaque
+  corridors = study.assumptions.corridors
+  any one in 0..corridors.size {
+    any other in 0..corridors.size {
+      corridors[one].name == one_name
+        and corridors[other].name == other_name
+        and ranking.can_separate(
+          harms(run_trials(study, one, plan), plan),
+          harms(run_trials(study, other, plan), plan),
+          harms(run_trials(study, none, plan), plan),
+          corridors.size,
+        )
+    }
+  }
+}
+
 pub fn run(study: Study, plan: Plan) -> Forecast {
   // Every range's totals reconcile, with all corridors open and with each one closed.
   claim result.ranges.size == study.assumptions.ranges.size
@@ -49,10 +67,34 @@ pub fn run(study: Study, plan: Plan) -> Forecast {
       and every range in closure.ranges { range.summary.account.reconciles() }
   }
 
+  // Corridors whose futures can't be separated are reported as tied.
+  claim result.closures.size == study.assumptions.corridors.size
+  claim every below, lower in result.closures {
+    every above in 0..below {
+      upper = result.closures[above]
+      (upper.rank == lower.rank and upper.is_tied and lower.is_tied)
+        or futures_separate(study, plan, upper.corridor, lower.corridor)
+    }
+  }
+
   corridors = study.assumptions.corridors
   open = run_trials(study, none, plan)
   closed = List.filled_by(corridors.size, corridor => run_trials(study, corridor, plan))
   ranked = ranking.rank(harms(open, plan), closed.map(trials => harms(trials, plan)))
+
+  // This step carries the ranking's ties from the corridors' positions over to their names.
+  prove every below, lower in ranked {
+    every above in 0..below {
+      upper = ranked[above]
+      upper.rank == lower.rank
+        or futures_separate(
+          study,
+          plan,
+          corridors[upper.corridor].name,
+          corridors[lower.corridor].name,
+        )
+    }
+  }
 
   ranges = List.filled_by(open.size, range => OpenRange {
     name: open[range].name,

@@ -12,9 +12,12 @@ pub fn Difference.is_clear(self) -> Bool { @mean.abs() > @noise }
 // fooled by a handful of futures that happen to agree.
 pub fn compare(first: [Int], second: [Int], deviations: F64) -> Difference {
   require first.size == second.size, first.size > 0
+  claim if first == second { result.mean == 0.0 and not result.is_clear() }
 
   var total = 0.0, squares = 0.0
   for future, score in first {
+    invariant if first == second { total == 0.0 and squares == 0.0 }
+
     difference = F64(score - second[future])
     total += difference
     squares += difference * difference
