@@ -57,3 +57,83 @@ test "a summary tells how many futures from how many times" {
     account: Account { opening: 6, deaths: 1, closing: 5 },
   }
 }
+
+// What follows works out a forecast the plain way, from the outcomes of its futures.
+
+fn plain_futures(study: Study, closed: Size?, plan: Plan) -> List<List<Outcome>> {
+  world = World.new(study, closed)
+  List.filled_by(plan.futures, at => outcomes.play(world, plan.seed, at + 1, plan.years * 4))
+}
+
+fn pairless_years(futures: [List<Outcome>], ranges: [Int]) -> List<F64> {
+  futures.map(by_range => F64(ranges.sum(range => by_range[range].pairless_seasons)) / 4.0)
+}
+
+fn plain_difference(first: [F64], second: [F64], deviations: F64) -> Difference {
+  gaps = List.filled_by(first.size, at => first[at] - second[at])
+  Difference {
+    mean: gaps.sum() / F64(gaps.size),
+    noise: deviations * gaps.sum(gap => gap * gap).sqrt() / F64(gaps.size),
+  }
+}
+
+fn check_difference(reported: Difference, plain: Difference) {
+  expect reported.mean == plain.mean
+  expect (reported.noise - plain.noise).abs() < 1e-6
+}
+
+fn check_summary(reported: RangeSummary, futures: [Outcome]) {
+  expect reported == RangeSummary {
+    futures_emptied: futures.count(one => one.emptyings != 0),
+    emptyings: futures.sum(one => one.emptyings),
+    futures_resettled: futures.count(one => one.resettlements != 0),
+    resettlements: futures.sum(one => one.resettlements),
+    futures_ending_pairless: futures.count(one => one.standing is :vacant | :remnant),
+    mean_pairless_years: futures.sum(one => F64(one.pairless_seasons) / 4.0) / F64(futures.size),
+    account: Account {
+      opening: futures.sum(one => one.account.opening),
+      births: futures.sum(one => one.account.births),
+      deaths: futures.sum(one => one.account.deaths),
+      arrivals: futures.sum(one => one.account.arrivals),
+      departures: futures.sum(one => one.account.departures),
+      closing: futures.sum(one => one.account.closing),
+    },
+  }
+}
+
+test "every figure of a forecast matches a plain reckoning" (seed: Int) {
+  // The thresholds come from the normal tables, for 3, 6 and 9 comparisons.
+  (map, for_ranking, for_ranges) =
+    each(("BB0AAAA1C", 2.39397980, 2.63825727), ("BB0AAAA1C2", 2.63825727, 2.77292129))
+  study = sketched_study([map], [(3, 2), (0, 1), (1, 1)], steady_rates(4.0, 0.8))
+  plan = Plan { futures: 16, years: 8, seed }
+  found = run(study, plan)
+  open = plain_futures(study, none, plan)
+  expect found.ranges.map(range => "{range.name} {range.territories}") == ["A 4", "B 2", "C 1"]
+  for at, range in found.ranges {
+    check_summary(range.summary, open.map(by_range => by_range[at]))
+  }
+
+  names = study.assumptions.corridors.map(corridor => "{corridor.name}")
+  expect found.closures.map(closure => closure.corridor).sorted() == names
+  for closure in found.closures {
+    closed = plain_futures(study, names.find(closure.corridor), plan)
+    all = [0, 1, 2]
+    check_difference(
+      closure.extra_pairless_years,
+      plain_difference(pairless_years(closed, all), pairless_years(open, all), for_ranking),
+    )
+    expect closure.is_tied == found.closures.any(
+      other => other.corridor != closure.corridor and other.rank == closure.rank
+    )
+
+    expect closure.ranges.map(range => range.name) == ["A", "B", "C"]
+    for at, range in closure.ranges {
+      check_summary(range.summary, closed.map(by_range => by_range[at]))
+      check_difference(
+        range.extra_pairless_years,
+        plain_difference(pairless_years(closed, [at]), pairless_years(open, [at]), for_ranges),
+      )
+    }
+  }
+}

@@ -32,6 +32,17 @@ test "corridors with no clear effect are tied" {
   expect places([harms(2, 30), harms(-2, 30)]) == [(0, 1), (1, 1)]
 }
 
+// A lead of one season in each of n futures is √n standard deviations. The normal tables ask for
+// 2.39 with 3 comparisons, 2.64 with 6 and 2.94 with 15.
+test "the more corridors there are, the more futures it takes to break a tie" {
+  (corridors, futures_needed) = each((2, 6), (3, 7), (5, 9))
+  futures_ahead = each(futures_needed - 1, futures_needed)
+  var closed = List.filled(corridors, harms(9, 0))
+  for future in 0..futures_ahead { closed[0][future] += 1 }
+
+  expect places(closed)[1] == (1, if futures_ahead == futures_needed { 2 } else { 1 })
+}
+
 test "pure noise raises a false alarm in at most one study of twenty" {
   var rng = random.new(1), alarms = 0
   for _ in 0..400 {
