@@ -1,8 +1,10 @@
 // Replays futures on generated maps from their events alone, and holds them to the rules. The audit
 // keeps its own cats and measures its own distances, so it shares no reasoning with the simulation.
 import random
+import ./assumptions { Movement }
 import ./cats { CatId, Sex }
 import ./future { Event, Future, World }
+import ./outcomes { Standing }
 import ./population { Account }
 import ./sketches { sketched_study, steady_rates }
 import ./study { Study }
@@ -47,6 +49,7 @@ type Audit {
   marks: Text,
   km: List<List<F64>>,
   cores: List<Size>,
+  movement: Movement,
   living: Map<CatId, Tracked> = Map(),
 }
 
@@ -58,7 +61,24 @@ fn Audit.may_breed(self, she: Tracked, he: Tracked, now: Int) -> Bool {
   (some(hers), some(his)) = (she.territory, he.territory) else return false
   (she.sex, he.sex) == (:female, :male)
     and now - max(she.born, he.born) >= 3 * 4
-    and @km[@cores[hers]][@cores[his]] <= 25.0
+    and @km[@cores[hers]][@cores[his]] <= @movement.mate_reach_km
+}
+
+fn Audit.has_mate(self, she: Tracked, now: Int) -> Bool {
+  @living.any((_, he) => @may_breed(she, he, now))
+}
+
+// A walk's last step may overshoot its distance.
+fn Audit.longest_walk_km(self, sex: Sex) -> F64 {
+  km = if sex == :female { @movement.female_walk_km } else { @movement.male_walk_km }
+  if km == 0.0 { 0.0 } else { km + 10.0 * 2.0.sqrt() }
+}
+
+fn Audit.standing(self, range: Int, now: Int) -> Standing {
+  residents =
+    @living.values().filter(cat => cat.territory is not none and @place(cat.cell) == range)
+  if residents.is_empty() { return :vacant }
+  if residents.any(cat => @has_mate(cat, now)) { :breeding } else { :remnant }
 }
 
 // Returns the books that the events add up to.
@@ -77,7 +97,7 @@ fn Audit.replay(edit self, events: [Event], now: Int) -> List<Account> {
       :left_mother => expect 4 <= now - @living[event.cat].born <= 7
       :walked => {
         from = replace(edit @living[event.cat].cell, cell)
-        expect @km[from][cell] < F64.infinity()
+        expect @km[from][cell] < @longest_walk_km(event.sex)
         if @place(from) != @place(cell) {
           books[@place(from)].departures += 1
           books[@place(cell)].arrivals += 1
@@ -99,27 +119,72 @@ fn Audit.replay(edit self, events: [Event], now: Int) -> List<Account> {
   books
 }
 
-fn study_of(marks: Str) -> Study {
+fn study_of(marks: Str, movement: Movement) -> Study {
   rows = List.filled_by(cell_count / width, row => marks[row * width..(row + 1) * width])
-  sketched_study(rows, [(2, 1), (1, 2)], steady_rates(3.0, 0.85))
+  sketched_study(rows, [(2, 1), (1, 2)], steady_rates(3.0, 0.85), movement)
+}
+
+fn random_movement(seed: u16) -> Movement {
+  var rng = random.stream(seed, 1)
+  Movement {
+    female_walk_km: 15.0 * F64(rng.below(8)),
+    male_walk_km: 15.0 * F64(rng.below(12)),
+    mate_reach_km: 5.0 * F64(rng.below(10)),
+  }
+}
+
+// `standings` begins with how the range stood before the first season.
+fn check_outcome(reported: outcomes.Outcome, standings: [Standing], seasons: [Account]) {
+  expect reported.account == Account {
+    opening: seasons[0].opening,
+    births: seasons.sum(season => season.births),
+    deaths: seasons.sum(season => season.deaths),
+    arrivals: seasons.sum(season => season.arrivals),
+    departures: seasons.sum(season => season.departures),
+    closing: seasons[seasons.size - 1].closing,
+  }
+
+  expect reported.standing == standings.last()
+  expect reported.pairless_seasons == standings[1..].count(standing => standing != :breeding)
+
+  // Both ranges start with residents, and after that a remnant neither empties nor resettles one.
+  var turns = standings.filter(standing => standing != :remnant)
+  turns.insert(0, :breeding)
+  turns.dedup()
+  expect reported.emptyings == turns.count(turn => turn == :vacant)
+  expect reported.resettlements == turns[1..].count(turn => turn == :breeding)
 }
 
 test "every season of a future keeps the rules" (seed: u16, wants_closure: Bool) {
   marks = random_map(seed)
-  study = study_of(marks)
+  movement = each(Movement {}, random_movement(seed))
+  study = study_of(marks, movement)
   is_closed = wants_closure and marks.has('0')
   world = World.new(study, if is_closed { 0 } else { none })
   var audit = Audit {
     marks,
     km: distances(marks.bytes.map(mark => mark == '#' or (is_closed and mark == '0'))),
     cores: study.territories.all.map(territory => territory.core),
+    movement,
   }
 
   var played = Future.new(world, seed, 1)
   _ = audit.replay(played.events, 0)
+  var standings = List<List<Standing>>(), seasons = List<List<Account>>()
+  standings.push(List.filled_by(2, range => audit.standing(range, 0)))
   for now in 0..80 {
     played.pass_season(world)
     books = audit.replay(played.events, now)
     expect played.population.accounts == books
+    seasons.push(books)
+    standings.push(List.filled_by(2, range => audit.standing(range, now + 1)))
+  }
+
+  for range, outcome in outcomes.play(world, seed, 1, seasons.size) {
+    check_outcome(
+      outcome,
+      standings.map(by_range => by_range[range]),
+      seasons.map(books => books[range]),
+    )
   }
 }

@@ -1,5 +1,5 @@
 // Small landscapes for tests, drawn as text.
-import ./assumptions { Assumptions, Corridor, Range, Uncertain, UncertainRates }
+import ./assumptions { Assumptions, Corridor, Movement, Range, Uncertain, UncertainRates }
 import ./grid { Extent }
 import ./study { Study }
 import ./terrain { Ground, Terrain }
@@ -76,12 +76,17 @@ pub fn steady_rates(litter_size: F64, survival: F64) -> UncertainRates {
 }
 
 // `founders` has the females and the males of each range in the sketch.
-pub fn sketched_study(rows: [Str], founders: [(Size, Size)], rates: UncertainRates) -> Study {
+pub fn sketched_study(
+  rows: [Str],
+  founders: [(Size, Size)],
+  rates: UncertainRates,
+  movement: Movement = Movement {},
+) -> Study {
   ranges = List.filled_by(founders.size, at => {
     Range { id: at + 1, name: "ABC"[at..at + 1], females: founders[at].0, males: founders[at].1 }
   })
 
   corridor_count = "012".bytes.count(digit => rows.any(row => row.has(digit)))
   corridors = List.filled_by(corridor_count, at => Corridor { id: at + 1, name: "Pass {at}" })
-  Study.new(Assumptions { ranges, corridors, rates }, sketch(rows))
+  Study.new(Assumptions { ranges, corridors, rates, movement }, sketch(rows))
 }
