@@ -3,7 +3,7 @@
 import random
 import ./assumptions { Movement }
 import ./cats { CatId, Sex }
-import ./future { Event, Future, World }
+import ./future { Event, Future, Happening, World }
 import ./outcomes { Standing }
 import ./population { Account }
 import ./sketches { sketched_study, steady_rates }
@@ -43,7 +43,10 @@ fn distances(is_wall: [Bool]) -> List<List<F64>> {
   km
 }
 
-data Tracked { sex: Sex, cell: Int, born: Int, territory: Int? = none }
+// A cat has a `mother` only while it's a cub.
+data Tracked { sex: Sex, cell: Int, born: Int, mother: CatId? = none, territory: Int? = none }
+
+fn Tracked.is_wanderer(self) -> Bool { @mother is none and @territory is none }
 
 type Audit {
   marks: Text,
@@ -81,6 +84,50 @@ fn Audit.standing(self, range: Int, now: Int) -> Standing {
   if residents.any(cat => @has_mate(cat, now)) { :breeding } else { :remnant }
 }
 
+// What has to become of a cub once the season's deaths are known, or none if it stays as it is.
+fn Audit.cub_fate(self, cat: Tracked, now: Int) -> Happening? {
+  is_orphan = not @living.has(try cat.mother)
+  match (is_orphan, now - cat.born) {
+    (true, 0..=3) => :died(:orphaned)
+    (false, 0..=6) => none
+    else => :left_mother
+  }
+}
+
+// The birth rate here is 1, so each spring brings a litter to every female who may have one.
+fn Audit.check_litters(self, events: [Event], now: Int) {
+  for id, she in @living {
+    litter = events.count(event => event.happening is :born(mother, _) and mother == id)
+    if now % 4 == 0 and @has_mate(she, now) and not @living.any((_, cub) => cub.mother == id) {
+      expect 1 <= litter <= 5
+    } else {
+      expect litter == 0
+    }
+  }
+}
+
+// No cub has outstayed its mother, and no wanderer stands on ground that it could have claimed.
+fn Audit.check_nothing_is_overdue(self, now: Int) {
+  for _, cat in @living {
+    expect @cub_fate(cat, now) is none
+    if cat.is_wanderer() and @cores.find(cat.cell) is some(territory) {
+      expect @living.any((_, holder) => holder.sex == cat.sex and holder.territory == territory)
+    }
+  }
+}
+
+// A season has births, then deaths, then cubs leaving, then walks. Older cats have lower ids.
+fn check_order(events: [Event]) {
+  turns = events.map(event => match event.happening {
+    :founded | :born(_, _) => (0, 0)
+    :died(:chance) | :died(:old_age) => (1, 0)
+    :died(:orphaned) | :left_mother => (2, 0)
+    :walked | :settled(_) => (3, event.cat)
+  })
+
+  expect turns.is_sorted()
+}
+
 // Returns the books that the events add up to.
 fn Audit.replay(edit self, events: [Event], now: Int) -> List<Account> {
   var books = List.filled_by(3, place => Account { opening: @heads(place) })
@@ -91,11 +138,15 @@ fn Audit.replay(edit self, events: [Event], now: Int) -> List<Account> {
       :born(mother, father) => {
         expect @may_breed(@living[mother], @living[father], now)
         expect cell == @living[mother].cell and not @living.has(event.cat)
-        @living[event.cat] = Tracked { sex: event.sex, cell, born: now }
+        @living[event.cat] = Tracked { sex: event.sex, cell, born: now, mother }
         books[@place(cell)].births += 1
       }
-      :left_mother => expect 4 <= now - @living[event.cat].born <= 7
+      :left_mother => {
+        expect @cub_fate(@living[event.cat], now) == :left_mother
+        @living[event.cat].mother = none
+      }
       :walked => {
+        expect @living[event.cat].is_wanderer()
         from = replace(edit @living[event.cat].cell, cell)
         expect @km[from][cell] < @longest_walk_km(event.sex)
         if @place(from) != @place(cell) {
@@ -104,12 +155,14 @@ fn Audit.replay(edit self, events: [Event], now: Int) -> List<Account> {
         }
       }
       :settled(territory) => {
+        expect @living[event.cat].is_wanderer()
         expect @living[event.cat].cell == @cores[territory]
         expect not @living.any((_, cat) => cat.sex == event.sex and cat.territory == territory)
         @living[event.cat].territory = territory
       }
-      :died(_) => {
+      :died(cause) => {
         dead = @living.swap_remove(event.cat) else panic("a cat died twice")
+        if cause == :orphaned { expect @cub_fate(dead, now) == :died(:orphaned) }
         books[@place(dead.cell)].deaths += 1
       }
     }
@@ -174,7 +227,10 @@ test "every season of a future keeps the rules" (seed: u16, wants_closure: Bool)
   standings.push(List.filled_by(2, range => audit.standing(range, 0)))
   for now in 0..80 {
     played.pass_season(world)
+    check_order(played.events)
+    audit.check_litters(played.events, now)
     books = audit.replay(played.events, now)
+    audit.check_nothing_is_overdue(now)
     expect played.population.accounts == books
     seasons.push(books)
     standings.push(List.filled_by(2, range => audit.standing(range, now + 1)))
