@@ -1,4 +1,4 @@
-import ./assumptions { UncertainRates }
+import ./assumptions { Movement, Uncertain, UncertainRates }
 import ./sketches { exactly, sketched_study, steady_rates }
 
 // Returns the season of each event that `is_wanted` accepts.
@@ -64,4 +64,51 @@ test "a cat that survives all else dies of old age" {
 
   // The first cats are 3 to 10 years old, and none lives past 15.
   expect deaths.size == 100 and deaths.first() == 5 * 4 and deaths.last() == 12 * 4
+}
+
+// Returns the events of the last of these seasons.
+fn last_events(study: Study, seasons: Int, number: Int = 1) -> List<Event> {
+  world = World.new(study, none)
+  var future = Future.new(world, 1, number)
+  for _ in 0..seasons { future.pass_season(world) }
+  future.events
+}
+
+// Five cubs set out from the west end of `row` in each of 40 futures. Returns the cells where those
+// of this sex are after their first walk, unless they're back where they began.
+fn first_walks(row: Str, founders: [(Size, Size)], movement: Movement, sex: Sex) -> List<Cell> {
+  study = sketched_study([row], founders, steady_rates(5.0, 1.0), movement)
+  events = List.filled_by(40, at => last_events(study, 8, at + 1)).join([])
+  events.filter(seen => seen.happening is :walked and seen.sex == sex).map(seen => seen.spot.cell)
+}
+
+const beeline = Movement { female_walk_km: 30.0, male_walk_km: 70.0, straight_km: 1e9 }
+
+test "each sex walks the study's distance for it, as straight as the study says" {
+  (sex, cells) = each((Sex.female, 3), (Sex.male, 7))
+  straight = first_walks("A.........", [(1, 1)], beeline, sex)
+  expect straight.min() == cells and straight.max() == cells
+
+  winding = first_walks("A.........", [(1, 1)], Movement { ..beeline, straight_km: 0.001 }, sex)
+  expect winding.count(cell => cell == cells) < straight.size / 2
+}
+
+test "a wanderer stops at the first territory that's vacant for its own sex" {
+  // B's female is out of the male's reach, so all the cubs set out from A.
+  movement = Movement { ..beeline, mate_reach_km: 0.0 }
+  expect first_walks("AB........", [(1, 1), (1, 0)], movement, :female).min() == 3
+
+  // One brother in each litter stops, and the others walk on.
+  males = first_walks("AB........", [(1, 1), (1, 0)], movement, :male)
+  expect 35 <= males.count(cell => cell == 1) <= 40
+  expect males.has(7) and males.all(cell => cell is 1 | 7)
+}
+
+test "a mate's reach is the study's, to the kilometre" {
+  (row, apart_km) = each(("AB", 10.0), ("A....B", 50.0))
+  mate_reach_km = each(apart_km - 1.0, apart_km)
+  study =
+    sketched_study([row], [(1, 0), (0, 1)], steady_rates(1.0, 1.0), Movement { mate_reach_km })
+  expect last_events(study, 1).any(seen => seen.happening is :born(1, 2))
+    == (mate_reach_km == apart_km)
 }

@@ -40,3 +40,25 @@ test "reach is measured on foot, and ends at a closed corridor" {
   expect territories.reach(open, 29.0) == [[0, 1], [1, 0]]
   expect territories.reach(open.closing(0), 1000.0) == [[0], [1]]
 }
+
+test "reach runs from core to core, and not to a territory's edge" {
+  land = sketch(["AABB"])
+  territories = carve(land, TerritoryNeeds { prey: 400.0 })
+  expect territories.reach(land, 19.0) == [[0], [1]]
+  expect territories.reach(land, 20.0) == [[0, 1], [1, 0]]
+}
+
+test "neither a partial barrier nor poor habitat shortens reach" {
+  var land = sketch(["A:B"])
+  land.cells[1].habitat = 0.0
+  expect carve(land, TerritoryNeeds {}).reach(land, 20.0) == [[0, 1], [1, 0]]
+}
+
+test "a territory may include a partial barrier and the poorest habitat allowed, but no solid barrier" {
+  var land = sketch(["AAA"])
+  land.cells[0].barrier = 1.0
+  land.cells[2].barrier = 0.9
+  land.cells[2].habitat = 0.5
+  expect carve(land, TerritoryNeeds { prey: 400.0, min_habitat: 0.5 }).by_cell == [none, 0, 0]
+  expect carve(land, TerritoryNeeds { prey: 400.0, min_habitat: 0.6 }).all.is_empty()
+}
