@@ -112,3 +112,104 @@ test "a mate's reach is the study's, to the kilometre" {
   expect last_events(study, 1).any(seen => seen.happening is :born(1, 2))
     == (mate_reach_km == apart_km)
 }
+
+test "each future draws its own rates, and each rate apart from the others" {
+  any_chance = Uncertain { low: 0.0, high: 1.0 }
+  study = sketched_study(["A"], [(1, 1)], UncertainRates {
+    birth: any_chance,
+    litter_size: Uncertain { low: 1.0, high: 2.0 },
+    cub_survival: any_chance,
+    wanderer_survival: any_chance,
+    resident_survival: any_chance,
+  })
+
+  world = World.new(study, none)
+  var mixes = Map<List<Bool>, Int>()
+  for number in 1..=3200 {
+    rates = Future.new(world, 1, number).rates
+    drawn = [
+      rates.birth,
+      rates.litter_size - 1.0,
+      rates.cub_survival,
+      rates.wanderer_survival,
+      rates.resident_survival,
+    ]
+    mixes.increment(drawn.map(rate => rate < 0.5))
+  }
+
+  // Each of the 32 mixes of low and high rates should come up about 100 times.
+  expect mixes.size == 32 and mixes.all((_, futures) => 60 < futures < 140)
+}
+
+test "a future starts the same whatever is closed, and unlike any other seed's or number's" {
+  rates = UncertainRates { ..steady_rates(1.0, 1.0), birth: Uncertain { low: 0.0, high: 1.0 } }
+  study = sketched_study(["AAA0B"], [(2, 1), (1, 0)], rates)
+  var birth_rates = Set<u64>()
+  for seed in 1..=5 {
+    for number in 1..=5 {
+      open = Future.new(World.new(study, none), seed, number)
+      expect open == Future.new(World.new(study, 0), seed, number)
+      birth_rates.add(open.rates.birth.bits())
+    }
+  }
+
+  expect birth_rates.size == 25
+}
+
+test "the first adults' territories are drawn anew for each future" {
+  study = sketched_study(["AAA"], [(1, 1)], steady_rates(1.0, 1.0))
+  homes = List.filled_by(200, at => last_events(study, 0, at + 1).map(seen => seen.spot.cell))
+  expect Set.of(homes).size == 3 * 3
+}
+
+test "a litter is one cub plus a binomial draw, each as likely female as male" {
+  study = four_hundred_pairs(UncertainRates { ..steady_rates(2.6, 1.0), birth: exactly(0.25) })
+  var litters_by_size = [0; 6], females = 0, cubs = 0
+  for number in 1..=40 {
+    var litters = Map<CatId, Int>()
+    for seen in last_events(study, 1, number) {
+      :born(mother, _) = seen.happening else continue
+      litters.increment(mother)
+      cubs += 1
+      if seen.sex == :female { females += 1 }
+    }
+
+    for _, size in litters { litters_by_size[size] += 1 }
+  }
+
+  // In 4,000 litters, four more cubs each have a chance of 0.4. The margins are 4 standard
+  // deviations.
+  for size, expected in [0, 518, 1382, 1382, 614, 102] {
+    expect (litters_by_size[size] - expected).abs() <= 4 * expected.isqrt()
+  }
+
+  expect 0.48 < F64(females) / F64(cubs) < 0.52
+}
+
+test "a female who has no litter one spring has a fresh chance the next" {
+  study = four_hundred_pairs(UncertainRates { ..steady_rates(1.0, 1.0), birth: exactly(0.5) })
+  expect 70 < last_events(study, 5).count(seen => seen.happening is :born(_, _)) < 130
+}
+
+test "whether a female has a litter says nothing of whether she survives the season" {
+  study = four_hundred_pairs(UncertainRates {
+    ..steady_rates(1.0, 1.0),
+    birth: exactly(0.5),
+    resident_survival: exactly(0.5.powi(4)),
+  })
+
+  expect 70 < last_events(study, 1).count(seen => seen.happening is :died(:orphaned)) < 130
+}
+
+test "a wanderer draws a fresh walk each season" {
+  // Half a step is taken half the time, so a quarter of the cubs walk in just their second season.
+  movement = Movement { female_walk_km: 5.0, male_walk_km: 5.0 }
+  study = sketched_study(["A".repeat(400)], [(400, 400)], steady_rates(1.0, 1.0), movement)
+  walkers = [8, 9].map(seasons => {
+    Set.of(
+      last_events(study, seasons).filter(seen => seen.happening is :walked).map(seen => seen.cat)
+    )
+  })
+
+  expect 70 < walkers[1].difference(walkers[0]).size < 130
+}
