@@ -13,6 +13,15 @@ import ./walking { Footing, Gait }
 pub type World { pub readonly study: read Study, footing: Footing, pub readonly reach: Reach }
 
 pub fn World.new(study: Study, closed: Size?) -> World {
+  // Cats walk on the study's own map, with every cell of the closed corridor walled off and no
+  // other.
+  claim result.footing.land.extent.columns == study.land.extent.columns
+  claim result.footing.land.cells.size == study.land.cells.size
+  claim every cell, ground in study.land.cells {
+    is_closed = closed is not none and ground.corridor == closed
+    result.footing.land.is_passable(cell) == (study.land.is_passable(cell) and not is_closed)
+  }
+
   land = if closed is some(corridor) { study.land.closing(corridor) } else { study.land }
   reach = study.territories.reach(land, study.assumptions.movement.mate_reach_km)
   World { study, footing: Footing.new(land), reach }

@@ -42,9 +42,44 @@ pub fn Terrain.neighbour(self, from: Cell, heading: Heading) -> Cell {
   from + southward[heading] * @extent.columns + eastward[heading]
 }
 
+// `neighbour`, for a cell that may be off the map.
+pub spec fn Terrain.cell_toward(self, from: Int, heading: Heading) -> Int {
+  from + southward[heading] * @extent.columns + eastward[heading]
+}
+
+// Whether there's such a cell, with no solid barrier on it.
+pub spec fn Terrain.is_passable(self, cell: Int) -> Bool {
+  0 <= cell < @cells.size and @cells[cell].barrier < solid
+}
+
+// Whether `to` is a passable cell next to `from`, and not across the corner where two solid
+// barriers meet.
+pub spec fn Terrain.leads_to(self, from: Int, to: Int) -> Bool {
+  columns = @extent.columns
+  columns > 0 and @is_passable(to) and any east in -1..2 {
+    any south in -1..2 {
+      to == from + south * columns + east
+        and 0 <= from % columns + east < columns
+        and (east == 0 or south == 0 or @is_passable(from + east) or @is_passable(to - east))
+    }
+  }
+}
+
+// Whether solid barriers and the map's edges leave no way out of these cells.
+pub spec fn Terrain.encloses(self, area: [Int]) -> Bool {
+  every from in area {
+    every to in 0..@cells.size {
+      if @leads_to(from, to) { area.has(to) }
+    }
+  }
+}
+
 // Returns none if the map's edge or a solid barrier is in the way.
 pub fn Terrain.step(self, from: Cell, heading: Heading) -> Step? {
   claim if result is some(step) { @cells[step.to].barrier < solid }
+  claim if result is some(step) {
+    step.to == @cell_toward(from, heading) and @leads_to(from, step.to)
+  }
 
   column = from % @extent.columns + eastward[heading]
   row = from / @extent.columns + southward[heading]

@@ -14,7 +14,12 @@ pub data Gait { km: Kilometres, straight_km: Positive }
 
 // For each cell and heading, the chance that a cat is willing to take that step. Walking takes most
 // of a run's time, so these are worked out once.
-pub type Footing { land: Terrain, willingness: List<[F64; 8]> }
+pub type Footing { pub readonly land: Terrain, willingness: List<[F64; 8]> }
+  claim every from, by_heading in @willingness {
+    every heading in 0..8 {
+      if by_heading[heading] > 0.0 { @land.leads_to(from, @land.cell_toward(from, heading)) }
+    }
+  }
 
 pub fn Footing.new(take land: Terrain) -> Footing {
   var willingness = List.filled(land.cells.size, [0.0; 8])
@@ -39,9 +44,18 @@ pub fn Footing.walk(
   edit rng: Rng,
   stops_at: fn(Cell) -> Bool,
 ) -> Cell {
+  // No walk gets out of an area that's walled in.
+  claim every area: List<Int> {
+    if @land.encloses(area) and area.has(start) { area.has(result) }
+  }
+
   var cell = start, heading: Heading = 0
   var metres_left = gait.km * 1000.0, straight_left = 0.0
   while not stops_at(cell) and metres_left > 0.0 {
+    invariant every area: List<Int> {
+      if @land.encloses(area) and area.has(start) { area.has(cell) }
+    }
+
     if straight_left <= 0.0 {
       heading = rng.below(8)
       straight_left = -(1.0 - rng.float()).ln() * gait.straight_km * 1000.0
@@ -64,6 +78,8 @@ pub fn Footing.walk(
 }
 
 fn Footing.choose_step(self, from: Cell, heading: Heading, edit rng: Rng) -> (Cell, Heading)? {
+  claim if result is some((to, _)) { @land.leads_to(from, to) }
+
   // One draw serves all directions, or a cat that faces a fence would get three tries at it.
   caution = rng.float()
   side = if rng.chance(0.5) { 1 } else { -1 }
