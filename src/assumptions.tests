@@ -26,6 +26,16 @@ test "what's left out takes its default" {
   expect parse(sample).territory == TerritoryNeeds {}
 }
 
+test "the defaults are those in README.md" {
+  expect TerritoryNeeds {} == TerritoryNeeds { prey: 200.0, min_habitat: 0.3, max_km2: 500.0 }
+  expect Movement {} == Movement {
+    female_walk_km: 60.0,
+    male_walk_km: 120.0,
+    straight_km: 20.0,
+    mate_reach_km: 25.0,
+  }
+}
+
 test "a mistake is refused with its place" {
   expect refusal("0.7", "70") == `"rates.birth": must be from 0 to 1`
   expect refusal("0.7", "0.4") == `"rates.birth": low can't be above high`

@@ -18,6 +18,17 @@ test "rank reports on the futures that were asked for" with scenarios {
   })
 }
 
+test "the options' defaults are the documented ones, and agree between the commands"
+    with scenarios {
+  with_study(() => {
+    expect run_command("rank strip --years 1").stdout
+      .starts_with("1,000 futures of 1 year, seed 1\n")
+    expect run_command("rank strip --futures 1").stdout
+      .starts_with("1 future of 50 years, seed 1\n")
+    expect run_command("ledger strip") == run_command("ledger strip --future 1 --years 50 --seed 1")
+  })
+}
+
 test "rank gives the same figures as JSON" with scenarios {
   with_study(() => {
     printed = run_command("rank strip --futures 16 --years 4 --seed 3 --json").stdout

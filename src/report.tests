@@ -78,6 +78,36 @@ test "each figure is under its heading" {
     """
 }
 
+test "a tie for first place is shown, and each changed range is set beside its own open figures" {
+  unchanged = ChangedRange {
+    name: "Calm",
+    extra_pairless_years: Difference { mean: 0.0, noise: 0.0 },
+    summary: when_closed,
+  }
+
+  closures = ["North", "South"].map(name => {
+    one = closure(name, 1, 6.0, [])
+    Closure { ..one, is_tied: true, ranges: [unchanged] + one.ranges }
+  })
+
+  printed = text(Forecast {
+    plan: Plan { futures: 100, years: 50, seed: 7 },
+    ranges: [
+      OpenRange { name: "Calm", territories: 9, summary: when_closed },
+      OpenRange { name: "Ала-Тоо", territories: 3, summary: when_open },
+    ],
+    closures,
+  })
+
+  expect printed.contains("\n1 (tied)  North ") and printed.contains("\n1 (tied)  South ")
+  expect printed.ends_with("""
+    Closing  Range          Empties     Resettled  Ends pairless  Pairless years
+    North    Ала-Тоо  20.0% → 40.0%  10.0% → 0.0%  12.0% → 45.0%           +6.00
+    South    Ала-Тоо  20.0% → 40.0%  10.0% → 0.0%  12.0% → 45.0%           +6.00
+
+    """)
+}
+
 test "only never is 0%, and only always is 100%" {
   plan = Plan { futures: 10_000, years: 1, seed: 1 }
   expect [0, 1, 9999, 10_000].map(futures => share(futures, plan))

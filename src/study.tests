@@ -42,3 +42,9 @@ test "what study.json lists has to fit on the map" {
   expect refusal("prey.asc", strip("1 1 0 2 0"))
     == "study.json: West starts with too many cats: its territories hold 1 of each sex"
 }
+
+test "a study needs a range" {
+  lines =
+    strip_files()["study.json"].lines().filter(line => not line.contains("females")).join("\n")
+  expect refusal("study.json", lines) == "study.json: there must be at least one range"
+}
