@@ -58,7 +58,8 @@ spec fn futures_separate(study: Study, plan: Plan, one_name: Str, other_name: St
   }
 }
 
-pub fn run(study: Study, plan: Plan) -> Forecast {
+// It may use no clock or outside randomness, so the study and the plan alone decide the result.
+pub fn run(study: Study, plan: Plan) -> Forecast uses nothing {
   // Every range's totals reconcile, with all corridors open and with each one closed.
   claim result.ranges.size == study.assumptions.ranges.size
   claim every range in result.ranges { range.summary.account.reconciles() }
