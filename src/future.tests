@@ -104,6 +104,15 @@ test "a wanderer stops at the first territory that's vacant for its own sex" {
   expect males.has(7) and males.all(cell => cell is 1 | 7)
 }
 
+test "a wanderer claims a territory on entering it, without reaching its core" {
+  var study = sketched_study(["BBAA"], [(1, 1), (0, 0)], steady_rates(1.0, 1.0), beeline)
+  study.territories = territories.carve(study.land, assumptions.TerritoryNeeds { prey: 400.0 })
+  expect study.territories.all[0].core == 0
+
+  claims = last_events(study, 8).filter(seen => seen.happening is :settled(0))
+  expect claims.map(seen => seen.spot.cell) == [1]
+}
+
 test "a mate's reach is the study's, to the kilometre" {
   (row, apart_km) = each(("AB", 10.0), ("A....B", 50.0))
   mate_reach_km = each(apart_km - 1.0, apart_km)
