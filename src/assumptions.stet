@@ -17,6 +17,9 @@ fn is_name(text: Str) -> Bool {
   not text.is_blank() and not text.chars.any(char => char.is_unsafe_to_print())
 }
 
+// What the ledger and the diary call the land that's in no range.
+pub const between_ranges_name = "between ranges"
+
 pub const largest_litter = 5
 
 // `females` and `males` count the adults who hold territories when a future begins.
@@ -76,6 +79,10 @@ pub data Invalid { reason: Text }
 pub fn parse(text: Str) -> Assumptions {
   parsed = json.decode_strict<Assumptions>(text) catch e { fail Invalid { reason: "{e}" } }
   if parsed.ranges.is_empty() { fail Invalid { reason: "there must be at least one range" } }
+  if parsed.ranges.any(range => range.name == between_ranges_name) {
+    fail Invalid { reason: "a range can't have the name {between_ranges_name}" }
+  }
+
   refuse_repeats("ranges", parsed.ranges.map(range => "the id {range.id}"))
   refuse_repeats("ranges", parsed.ranges.map(range => "the name {range.name}"))
   refuse_repeats("corridors", parsed.corridors.map(corridor => "the id {corridor.id}"))

@@ -54,6 +54,10 @@ test "ids and names can't repeat" {
   expect refusal("Ford", "Pass") == "two corridors have the name Pass"
 }
 
+test "a range can't share its name in the ledger with the land between ranges" {
+  expect refusal("East", "between ranges") == "a range can't have the name between ranges"
+}
+
 test "drawn rates spread evenly between their own bounds" {
   var rng = random.new(1)
   uncertain = parse(sample).rates

@@ -1,5 +1,6 @@
 // Tells one future season by season, as a ledger of the ranges or a diary of the cats.
 import csv
+import ./assumptions { between_ranges_name }
 import ./cats { CatId, season_of, seasons_per_year, year_of }
 import ./forecast { Count }
 import ./future { Event, Future, World }
@@ -78,6 +79,6 @@ fn deed(event: Event) -> Text {
 }
 
 fn place_name(study: Study, place: Place) -> Text {
-  if place == study.land.between_ranges() { return "between ranges" }
+  if place == study.land.between_ranges() { return between_ranges_name }
   study.assumptions.ranges[place].name
 }
