@@ -222,3 +222,12 @@ test "a wanderer draws a fresh walk each season" {
 
   expect 70 < walkers[1].difference(walkers[0]).size < 130
 }
+
+test "surviving a season says nothing of which way a wanderer then walks" {
+  rates = UncertainRates { ..steady_rates(1.0, 1.0), wanderer_survival: exactly(0.5.powi(4)) }
+  movement = Movement { female_walk_km: 10.0, male_walk_km: 10.0 }
+  study = sketched_study(["A".repeat(400)], [(400, 400)], rates, movement)
+  from = Map.of(last_events(study, 8), seen => (seen.cat, seen.spot.cell))
+  walks = last_events(study, 9).filter(seen => seen.happening is :walked)
+  expect 70 < walks.count(seen => seen.spot.cell > from[seen.cat]) < 130
+}
