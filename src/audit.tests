@@ -16,8 +16,8 @@ const cell_count = 24
 fn random_map(seed: u16) -> Text {
   var rng = random.new(seed), marks = "AA"
   for _ in 4..cell_count {
-    at = rng.below(10)
-    marks.add("AABB..##:0"[at..at + 1])
+    at = rng.below(12)
+    marks.add("AABBab..##:0"[at..at + 1])
   }
 
   "{marks}BB"
@@ -56,7 +56,7 @@ type Audit {
   living: Map<CatId, Tracked> = Map(),
 }
 
-fn Audit.place(self, cell: Int) -> Int { "AB".bytes.find(@marks[cell]) else 2 }
+fn Audit.place(self, cell: Int) -> Int { "ab".bytes.find(@marks[cell].lower_ascii()) else 2 }
 
 fn Audit.heads(self, place: Int) -> Int { @living.count((_, cat) => @place(cat.cell) == place) }
 

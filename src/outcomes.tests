@@ -37,6 +37,12 @@ test "a pair that spans two ranges counts for the female's" {
   expect by_range.map(outcome => outcome.pairless_seasons) == [0, 4]
 }
 
+test "wanderers are in a range's count, but don't keep it from being vacant" {
+  study = sketched_study(["AAbb#B"], [(2, 2), (0, 0)], steady_rates(5.0, 1.0))
+  outcome = play(World.new(study, none), 1, 1, 8)[1]
+  expect outcome.account.closing > 0 and outcome.standing == :vacant
+}
+
 test "the books cover the whole future" {
   study = sketched_study(["AA"], [(2, 1)], steady_rates(5.0, 0.0))
   outcome = play(World.new(study, none), 1, 1, 8)[0]

@@ -5,15 +5,16 @@ import ./study { Study }
 import ./terrain { Ground, Terrain }
 
 // Each character is a cell 10 km wide. A, B and C are ranges, with prey for one territory in each
-// cell. 0, 1 and 2 are corridors, # is a solid barrier, : is half a barrier and . is open land.
+// cell, and a, b and c are parts of them with no prey. 0, 1 and 2 are corridors, # is a solid
+// barrier, : is half a barrier and . is open land.
 pub fn sketch(rows: [Str]) -> Terrain {
   marks = rows.join("").into_bytes()
   range_count = "ABC".bytes.count(letter => marks.has(letter))
   cells = marks.map(mark => Ground {
     habitat: 1.0,
-    prey_per_km2: 2.0,
+    prey_per_km2: if "abc".bytes.has(mark) { 0.0 } else { 2.0 },
     barrier: if mark == '#' { 1.0 } else if mark == ':' { 0.5 } else { 0.0 },
-    place: "ABC".bytes.find(mark) else range_count,
+    place: "ABC".bytes.find(mark) else "abc".bytes.find(mark) else range_count,
     corridor: "012".bytes.find(mark),
   })
 
