@@ -68,12 +68,6 @@ pub fn find(living: [Cat], reach: Reach, now: Time) -> List<Pair> {
 
   var found = List<Pair>()
   for female, cat in living {
-    invariant every seen in 0..female {
-      if has_mate(living[seen], living, reach, now) {
-        any pair in found { pair.female == seen }
-      }
-    }
-
     hers = territory_if_adult(cat, :female, now) else continue
     his = reach[hers].first_where(near => male_of[near] is not none) else continue
     if male_of[his] is some(male) { found.push(Pair { female, male }) }

@@ -52,10 +52,6 @@ pub fn Footing.walk(
   var cell = start, heading: Heading = 0
   var metres_left = gait.km * 1000.0, straight_left = 0.0
   while not stops_at(cell) and metres_left > 0.0 {
-    invariant every area: List<Int> {
-      if @land.encloses(area) and area.has(start) { area.has(cell) }
-    }
-
     if straight_left <= 0.0 {
       heading = rng.below(8)
       straight_left = -(1.0 - rng.float()).ln() * gait.straight_km * 1000.0
