@@ -27,6 +27,7 @@
   that starts more of one sex in a range than it has territories is refused.
 - A range's count includes its cubs and wanderers. A cat that crosses a range within one season is
   neither an arrival nor a departure there.
+- A study that names a range "between ranges" is refused, since the ledger uses that name.
 - A range that starts with no cats hasn't emptied, but can be resettled.
 - A cell in both a range and a corridor belongs to the corridor, and no territory includes it.
 - A partial barrier applies at each of its cells that a cat enters. It doesn't divide a territory or

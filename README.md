@@ -79,18 +79,39 @@ suitabilities, and otherwise veers aside. Inbreeding, harsh years and changes in
 modelled, so the risk to small ranges is probably understated.
 
 ## What's proved, and what's tested
-Proved for every input:
-- In every season, each range's books reconcile and match the cats that are in it. Counting the
-  land between ranges, there are as many arrivals as departures.
+These are proved for every run that finishes. It isn't proved that none crashes.
+
+**The books**
+- In every season, each range's books reconcile, match the cats that are in it, and open with the
+  count that the last season closed with. Counting the land between ranges, there are as many
+  arrivals as departures.
+- Each range's totals in `rank`'s report reconcile, with all corridors open and with each one closed.
+  That they add up the right futures is only tested.
+
+**Breeding and territories**
 - A cub is born only to an adult female with a territory, when an adult male holds one that's listed
-  as within reach of it. Measuring that reach is only tested.
+  as within reach of it. Measuring that reach, round barriers and closed corridors, is only tested.
+- Every such female is found, once. A range is pairless just when none lives there, and vacant just
+  when no cat there holds a territory. Counting pairless years, emptyings and resettlements from
+  that is only tested.
 - No two females, and no two males, hold the same territory.
-- Two corridors that the noise test didn't separate get the same rank. The test itself, and
-  matching its results and the ranks to the corridors, are only tested.
 
-Checked on every run of `rank`: each season's books open with the count that the last closed with.
+**Ties**
+- If the noise test, with its correction, doesn't separate two corridors' futures, the report gives
+  them the same rank and marks both as tied. Adding up a future's harm, the test's arithmetic and
+  thresholds, and the noise in single ranges' changes are only tested.
+- The ranking lists each corridor once, by falling harm. It always ties two that do the same harm in
+  every future, and begins a new rank wherever all those above are separated from all those below.
+  That the report keeps this order and adds no ties is only tested.
 
-Only tested: reading a study; the rates and ages; that no cat walks or mates through a solid barrier
-or a closed corridor; counting emptyings and resettlements; that a seed repeats its results; and
-adding up and printing the reports. src/audit.tests replays futures on generated maps, with its own
-books and distances.
+**Barriers**
+- No walk leads out of an area that solid barriers, the closed corridor and the map's edges wall in,
+  even where a wall only meets at its corners. That cats move in no other way is only tested.
+
+The compiler also checks that a forecast uses no clock, and no randomness but its seed's.
+
+Only tested, besides: reading a study; dividing it into territories; the rates, litters, ages and
+lengths of walks; that closing a corridor which no cat can reach changes nothing; and printing the
+text, JSON, ledger and diary. src/audit.tests replays futures on generated maps with its own books
+and distances, and checks both what happened and what had to. src/forecast.tests works out a
+forecast's totals, harms and noise again, the plain way.
