@@ -66,6 +66,7 @@ fn standings(played: Future, world: World) -> List<Standing> {
 
 // Returns an outcome for each range.
 pub fn play(world: World, seed: Int, number: Int, seasons: Int) -> List<Outcome> {
+  claim result.size == world.study.land.range_count
   claim every outcome in result { outcome.account.reconciles() }
 
   var played = Future.new(world, seed, number)
