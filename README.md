@@ -85,8 +85,8 @@ These are proved for every run that finishes. It isn't proved that none crashes.
 - In every season, each range's books reconcile, match the cats that are in it, and open with the
   count that the last season closed with. Counting the land between ranges, there are as many
   arrivals as departures.
-- Each range's totals in `rank`'s report reconcile, with all corridors open and with each one closed.
-  That they add up the right futures is only tested.
+- Each range's totals in `rank`'s report reconcile, with all corridors open and with each one
+  closed. That they add up the right futures is only tested.
 
 **Breeding and territories**
 - A cub is born only to an adult female with a territory, when an adult male holds one that's listed

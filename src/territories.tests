@@ -54,7 +54,7 @@ test "neither a partial barrier nor poor habitat shortens reach" {
   expect carve(land, TerritoryNeeds {}).reach(land, 20.0) == [[0, 1], [1, 0]]
 }
 
-test "a territory may include a partial barrier and the poorest habitat allowed, but no solid barrier" {
+test "a territory may include a partial barrier or the poorest habitat allowed, but no wall" {
   var land = sketch(["AAA"])
   land.cells[0].barrier = 1.0
   land.cells[2].barrier = 0.9
