@@ -62,3 +62,26 @@ test "a territory may include a partial barrier or the poorest habitat allowed, 
   expect carve(land, TerritoryNeeds { prey: 400.0, min_habitat: 0.5 }).by_cell == [none, 0, 0]
   expect carve(land, TerritoryNeeds { prey: 400.0, min_habitat: 0.6 }).all.is_empty()
 }
+
+fn with_cell_metres(take land: Terrain, metres: F64) -> Terrain {
+  land.extent.cell_metres = metres
+  land
+}
+
+test "0.4 prey in each of 500 km² is just enough for a territory, whatever the cells' size" {
+  (metres, cells) = each((1000.0, 500), (2000.0, 125), (500.0, 2000))
+  var land = with_cell_metres(sketch(["A".repeat(cells)]), metres)
+  for edit ground in land.cells { ground.prey_per_km2 = 0.4 }
+  expect carve(land, TerritoryNeeds {}).all.size == 1
+}
+
+test "habitat of 0.7 meets a minimum of 0.7, even from a grid of 32-bit floats" {
+  var land = sketch(["A"])
+  land.cells[0].habitat = 0.69999998807907104492
+  expect carve(land, TerritoryNeeds { min_habitat: 0.7 }).all.size == 1
+}
+
+test "cores 32.3 km apart are within a reach of 32.3 km" {
+  land = with_cell_metres(sketch(["A{".".repeat(322)}B"]), 100.0)
+  expect carve(land, TerritoryNeeds { prey: 0.01 }).reach(land, 32.3) == [[0, 1], [1, 0]]
+}
