@@ -85,3 +85,47 @@ test "cores 32.3 km apart are within a reach of 32.3 km" {
   land = with_cell_metres(sketch(["A{".".repeat(322)}B"]), 100.0)
   expect carve(land, TerritoryNeeds { prey: 0.01 }).reach(land, 32.3) == [[0, 1], [1, 0]]
 }
+
+type Hundredths = Int where 1 <= it <= 100
+type CellCount = Int where 1 <= it <= 400
+
+// A figure in hundredths, as it's read from a grid of 64-bit or 32-bit floats.
+fn as_exported(hundredths: Int, is_32_bit: Bool) -> F64 {
+  figure = F64(hundredths) / 100.0
+  if is_32_bit { F64(F32(figure)) } else { figure }
+}
+
+test "ground that just meets every need has its territories, and none if it just misses one" (
+  cells: CellCount,
+  prey: Hundredths,
+  habitat: Hundredths,
+  is_32_bit: Bool,
+) {
+  metres = each(30, 100, 200, 250, 1000, 2000)
+  var land = with_cell_metres(sketch(["A".repeat(3 * cells)]), F64(metres))
+  for edit ground in land.cells {
+    ground.prey_per_km2 = as_exported(prey, is_32_bit)
+    ground.habitat = as_exported(habitat, is_32_bit)
+  }
+
+  square_metres = cells * metres * metres
+  met = TerritoryNeeds {
+    prey: F64(square_metres * prey) / 1e8,
+    min_habitat: F64(habitat) / 100.0,
+    max_km2: F64(square_metres) / 1e6,
+  }
+
+  expect carve(land, met).all.size == 3
+  expect carve(land, TerritoryNeeds { ..met, prey: met.prey * 1.00001 }).all.is_empty()
+  expect carve(land, TerritoryNeeds { ..met, max_km2: met.max_km2 * 0.99999 }).all.is_empty()
+  for edit ground in land.cells { ground.habitat = ground.habitat * 0.99999 }
+  expect carve(land, met).all.is_empty()
+}
+
+test "a reach that's just long enough finds a core, and one that's a metre shorter doesn't" {
+  (metres, steps) = (each(30, 100, 250), each(1..400))
+  land = with_cell_metres(sketch(["A{".".repeat(steps - 1)}B"]), F64(metres))
+  territories = carve(land, TerritoryNeeds { prey: 0.001 })
+  expect territories.reach(land, F64(steps * metres) / 1000.0) == [[0, 1], [1, 0]]
+  expect territories.reach(land, F64(steps * metres - 1) / 1000.0) == [[0], [1]]
+}
