@@ -14,6 +14,10 @@ pub data Territories { all: List<Territory>, by_cell: List<TerritoryId?> }
 // For each territory, those whose cores are within reach of its own, nearest first.
 pub type Reach = List<List<TerritoryId>>
 
+// A study's figures are decimals, which floats only come close to, and a grid's may have been kept
+// in 32 bits. So to miss a limit by a millionth is to meet it.
+fn is_at_least(amount: F64, limit: F64) -> Bool { amount >= limit * (1.0 - 1e-6) }
+
 // Grows each territory outward from the richest free cell until it holds enough prey.
 pub fn carve(take land: Terrain, needs: TerritoryNeeds) -> Territories {
   // No territory covers or straddles a corridor, so a closure leaves every territory whole.
@@ -24,7 +28,7 @@ pub fn carve(take land: Terrain, needs: TerritoryNeeds) -> Territories {
   var is_free = land.cells.map(ground => {
     ground.place != land.between_ranges()
       and ground.barrier < solid
-      and ground.habitat >= needs.min_habitat
+      and is_at_least(ground.habitat, needs.min_habitat)
   })
 
   cores = List
@@ -42,7 +46,7 @@ pub fn carve(take land: Terrain, needs: TerritoryNeeds) -> Territories {
     if was_tried[core] { continue }
     patch = grow(land, needs, is_free, core, edit search)
     for cell in patch.cells { was_tried[cell] = true }
-    if patch.prey < needs.prey { continue }
+    if not is_at_least(patch.prey, needs.prey) { continue }
 
     for cell in patch.cells {
       is_free[cell] = false
@@ -71,10 +75,13 @@ fn grow(
     core,
     cell => is_free[cell] and land.cells[cell].place == range,
     (cell, _) => {
-      if F64(patch.cells.size + 1) * land.cell_km2() > needs.max_km2 { return false }
+      if not is_at_least(needs.max_km2, F64(patch.cells.size + 1) * land.cell_km2()) {
+        return false
+      }
+
       patch.cells.push(cell)
       patch.prey += land.cells[cell].prey_per_km2 * land.cell_km2()
-      patch.prey < needs.prey
+      not is_at_least(patch.prey, needs.prey)
     },
   )
 
@@ -100,7 +107,7 @@ pub fn Territories.reach(self, land: Terrain, reach_km: Kilometres) -> Reach {
       territory.core,
       _ => true,
       (cell, metres) => {
-        if F64(metres) > reach_km * 1000.0 { return false }
+        if not is_at_least(reach_km * 1000.0, F64(metres)) { return false }
         if @by_cell[cell] is some(id) and @all[id].core == cell { near.push(id) }
         true
       },
