@@ -129,3 +129,17 @@ test "a reach that's just long enough finds a core, and one that's a metre short
   expect territories.reach(land, F64(steps * metres) / 1000.0) == [[0, 1], [1, 0]]
   expect territories.reach(land, F64(steps * metres - 1) / 1000.0) == [[0], [1]]
 }
+
+test "a meadow with prey enough has a territory, though its edge cells can't be the core" {
+  expect count(["aAAAa"], TerritoryNeeds { prey: 600.0, max_km2: 300.0 }) == 1
+
+  // This one has 441 km² and 220 prey, with bare ground of the same range all round it.
+  row = "A".repeat(60)
+  var land = with_cell_metres(sketch(List.filled(60, row[..])), 1000.0)
+  for cell, edit ground in land.cells {
+    is_meadow = (cell % 60 - 30).pow(2) + (cell / 60 - 30).pow(2) <= 12 * 12
+    ground.prey_per_km2 = if is_meadow { 0.5 } else { 0.0 }
+  }
+
+  expect carve(land, TerritoryNeeds {}).all.size == 1
+}
