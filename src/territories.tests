@@ -1,3 +1,4 @@
+import random
 import ./sketches { sketch }
 
 // A sketch's cell has 100 km² and 200 prey.
@@ -142,4 +143,67 @@ test "a meadow with prey enough has a territory, though its edge cells can't be 
   }
 
   expect carve(land, TerritoryNeeds {}).all.size == 1
+}
+
+// Up to 14 by 14 cells of two ranges, with walls, corridors, bare ground and uneven prey.
+fn patchy_land(edit rng: random.Rng) -> Terrain {
+  (columns, marks) = (rng.between(1, 14), "AAAAAAAAAAAAAAAAAAAAB.#0"[..rng.between(20, 24)])
+  rows = List.filled_by(rng.between(1, 14), _ => {
+    List.filled_by(columns, _ => marks.bytes[rng.below(marks.size)]).utf8_lossy()
+  })
+
+  var land = sketch(rows.map(row => row[..]))
+  bareness = rng.float()
+  for edit ground in land.cells {
+    ground.prey_per_km2 = if rng.chance(bareness) { 0.0 } else { F64(rng.between(1, 4)) }
+  }
+
+  land
+}
+
+// Gives every cell its turn as a core, richest first, and returns each cell's territory.
+fn plain_carve(take land: Terrain, prey: F64, most_cells: Int) -> List<TerritoryId?> {
+  for edit ground in land.cells {
+    if ground.corridor is not none { ground.barrier = 1.0 }
+  }
+
+  var by_cell: List<TerritoryId?> = List.filled(land.cells.size, none), found = 0
+  var search = graph.Search.new(land.cells.size)
+  turns =
+    List.filled_by(land.cells.size, cell => cell).sorted_by(cell => -land.cells[cell].prey_per_km2)
+  for core in turns {
+    terrain.Ground { place, barrier, .. } = land.cells[core]
+    if by_cell[core] is not none or place == land.between_ranges() or barrier == 1.0 { continue }
+
+    var nearest = List<Cell>()
+    land.spread(
+      edit search,
+      core,
+      cell => by_cell[cell] is none and land.cells[cell].place == place,
+      (cell, _) => {
+        nearest.push(cell)
+        true
+      },
+    )
+
+    for size in 1..=min(most_cells, nearest.size) {
+      if nearest[..size].sum(cell => 100.0 * land.cells[cell].prey_per_km2) < prey { continue }
+      for cell in nearest[..size] { by_cell[cell] = found }
+      found += 1
+      break
+    }
+  }
+
+  by_cell
+}
+
+test "every cell that can be a territory's core in its turn becomes one" (seed: u64) {
+  var rng = random.new(seed)
+  for _ in 0..10 {
+    land = patchy_land(edit rng)
+    most_cells = rng.between(1, 30)
+    prey = 100.0 * F64(rng.between(1, 3 * most_cells))
+    expect carve(land, TerritoryNeeds { prey, max_km2: 100.0 * F64(most_cells) }).by_cell
+      == plain_carve(land, prey, most_cells)
+  }
 }
