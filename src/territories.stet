@@ -38,14 +38,9 @@ pub fn carve(take land: Terrain, needs: TerritoryNeeds) -> Territories {
 
   var territories = Territories { all: [], by_cell: List.filled(land.cells.size, none) }
   var search = graph.Search.new(land.cells.size)
-
-  // Ground that fell short may join a later territory, but isn't tried again as a core, which would
-  // search a barren range once for each of its cells.
-  var was_tried = List.filled(land.cells.size, false)
   for core in cores {
-    if was_tried[core] { continue }
+    if not is_free[core] { continue }
     patch = grow(land, needs, is_free, core, edit search)
-    for cell in patch.cells { was_tried[cell] = true }
     if not is_at_least(patch.prey, needs.prey) { continue }
 
     for cell in patch.cells {
