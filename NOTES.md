@@ -30,6 +30,8 @@
 - A study that names a range "between ranges" is refused, since the ledger uses that name.
 - A range that starts with no cats hasn't emptied, but can be resettled.
 - A cell in both a range and a corridor belongs to the corridor, and no territory includes it.
+- Free cells take turns as a territory's core, richest first, and bare ground counts toward its
+  area. If one falls short, the nearest hundredth of the cells that it reached lose their turn.
 - A territory's prey, habitat or area, or a mate's distance, meets its limit if it's within a
   millionth of it.
 - A partial barrier applies at each of its cells that a cat enters. It doesn't divide a territory or

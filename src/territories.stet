@@ -38,10 +38,16 @@ pub fn carve(take land: Terrain, needs: TerritoryNeeds) -> Territories {
 
   var territories = Territories { all: [], by_cell: List.filled(land.cells.size, none) }
   var search = graph.Search.new(land.cells.size)
+  var was_tried = List.filled(land.cells.size, false)
   for core in cores {
-    if not is_free[core] { continue }
+    if not is_free[core] or was_tried[core] { continue }
     patch = grow(land, needs, is_free, core, edit search)
-    if not is_at_least(patch.prey, needs.prey) { continue }
+    if not is_at_least(patch.prey, needs.prey) {
+      // The nearest hundredth would reach much the same ground, and trying it all would take hours
+      // in small cells. A core any further off may well reach prey that this one missed.
+      for cell in patch.cells.first_items(patch.cells.size / 100) { was_tried[cell] = true }
+      continue
+    }
 
     for cell in patch.cells {
       is_free[cell] = false

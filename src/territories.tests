@@ -133,15 +133,25 @@ test "a reach that's just long enough finds a core, and one that's a metre short
 
 test "a meadow with prey enough has a territory, though its edge cells can't be the core" {
   expect count(["aAAAa"], TerritoryNeeds { prey: 600.0, max_km2: 300.0 }) == 1
+  expect carve(meadow(1000, 30.0, 30.0), TerritoryNeeds {}).all.size == 1
+}
 
-  // This one has 441 km² and 220 prey, with bare ground of the same range all round it.
-  row = "A".repeat(60)
-  var land = with_cell_metres(sketch(List.filled(60, row[..])), 1000.0)
+// A bare range 60 km square, but for a round meadow of about 450 km² and 225 prey.
+fn meadow(cell_metres: Int, east_km: F64, south_km: F64) -> Terrain {
+  side = 60_000 / cell_metres
+  row = "A".repeat(side)
+  var land = with_cell_metres(sketch(List.filled(side, row[..])), F64(cell_metres))
+  cell_km = F64(cell_metres) / 1000.0
   for cell, edit ground in land.cells {
-    is_meadow = (cell % 60 - 30).pow(2) + (cell / 60 - 30).pow(2) <= 12 * 12
-    ground.prey_per_km2 = if is_meadow { 0.5 } else { 0.0 }
+    (across, down) = (F64(cell % side) * cell_km - east_km, F64(cell / side) * cell_km - south_km)
+    ground.prey_per_km2 = if across * across + down * down <= 12.0 * 12.0 { 0.5 } else { 0.0 }
   }
 
+  land
+}
+
+test "such a meadow has its territory wherever it lies, in large cells or small" {
+  land = meadow(each(2000, 1000, 500), each(13.0, 24.3, 47.0), each(13.0, 35.6))
   expect carve(land, TerritoryNeeds {}).all.size == 1
 }
 
@@ -197,6 +207,7 @@ fn plain_carve(take land: Terrain, prey: F64, most_cells: Int) -> List<Territory
   by_cell
 }
 
+// These territories have too few cells for `carve` to skip any that are next to a failed core.
 test "every cell that can be a territory's core in its turn becomes one" (seed: u64) {
   var rng = random.new(seed)
   for _ in 0..10 {
