@@ -104,3 +104,10 @@ test "an unknown corridor or cat is refused" with scenarios {
       == CommandResult { exit_code: 2, stderr: "leopards: this future has no cat 15\n" }
   })
 }
+
+test "closing two corridors is refused, and doesn't quietly close just the last" with scenarios {
+  with_study(() => {
+    expect run_command("ledger strip --close Ford --close Pass")
+      == CommandResult { exit_code: 2, stderr: "leopards: --close was given twice (see --help)\n" }
+  })
+}
