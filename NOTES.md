@@ -38,5 +38,6 @@
   shorten a mate's reach, and nor does poor habitat shorten that reach.
 - For walking, habitat below 0.01 counts as 0.01. The map's edge is a wall.
 - Two corridors whose harms are both within noise are always tied.
+- Only one corridor can be closed at a time. An option that's given twice is refused.
 - The changes to single ranges are tested for noise as a family of their own, apart from the
   ranking. So a range can change clearly while the corridor's whole harm is within noise.

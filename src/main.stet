@@ -79,7 +79,7 @@ fn run(command: Command) {
 }
 
 fn main() -> u8 {
-  command = cli.read<Command>("leopards") catch e { return cli.report(e) }
+  command = cli.read<Command>("leopards", reject_repeats: true) catch e { return cli.report(e) }
   run(command) catch e {
     return match e {
       study.Problem(problem) =>
