@@ -6,24 +6,36 @@ pub data Difference { mean: F64, noise: F64 }
 
 pub fn Difference.is_clear(self) -> Bool { @mean.abs() > @noise }
 
+// Whether `mean` is how much higher the first scores are than the second, on average.
+pub spec fn is_mean_excess(mean: F64, first: [Int], second: [Int]) -> Bool {
+  opaque
+  excess = first.sum() - second.sum()
+  Int.min_value() <= excess <= Int.max_value() and mean == F64(excess) / F64(first.size)
+}
+
 // Compares two scores for each of the same futures. If there were no real difference, each future's
 // would be as likely to be negative as positive, so the variance of their total would be the sum of
 // their squares. This is the paired sign-flip test in its normal form. Unlike a t test, it isn't
 // fooled by a handful of futures that happen to agree.
 pub fn compare(first: [Int], second: [Int], deviations: F64) -> Difference {
   require first.size == second.size, first.size > 0
+  claim is_mean_excess(result.mean, first, second)
   claim if first == second { result.mean == 0.0 and not result.is_clear() }
 
-  var total = 0.0, squares = 0.0
+  var total = 0, squares = 0.0
   for future, score in first {
-    invariant if first == second { total == 0.0 and squares == 0.0 }
+    invariant total == first[..future].sum() - second[..future].sum()
+    invariant if first == second { squares == 0.0 }
 
-    difference = F64(score - second[future])
+    difference = score - second[future]
     total += difference
-    squares += difference * difference
+    squares += F64(difference) * F64(difference)
   }
 
-  Difference { mean: total / F64(first.size), noise: deviations * squares.sqrt() / F64(first.size) }
+  Difference {
+    mean: F64(total) / F64(first.size),
+    noise: deviations * squares.sqrt() / F64(first.size),
+  }
 }
 
 const false_alarm_chance = 0.05

@@ -37,6 +37,11 @@ pub fn rank(open: [Int], closed: [List<Int>]) -> List<Ranked> {
     }
   }
 
+  // That harm is what closing this very corridor adds, so the ranking can't come out upside down.
+  claim every entry in result {
+    noise.is_mean_excess(entry.effect.mean, closed[entry.corridor], open)
+  }
+
   // Corridors that can't be separated share a rank.
   claim every below, lower in result {
     every above in 0..below {
