@@ -28,6 +28,8 @@ pub fn load<E>(contents_of: fn(Str) -> Text fails E) -> Study {
 }
 
 pub fn Study.new(take assumed: Assumptions, take land: Terrain) -> Study {
+  require land.range_count == assumed.ranges.size
+
   for at, corridor in assumed.corridors {
     if not land.cells.any(ground => ground.corridor == at) {
       fail Problem { file: "corridors.asc", reason: "{corridor.name} has no cells" }
