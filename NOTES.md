@@ -1,6 +1,18 @@
 # Notes
 
 ## Open questions
+- **Should the territories' layout vary between futures?** It's fixed, and equally rich cells take
+  their turns from the north-west. So noise leaves the layout out, and two passes that mirror each
+  other can be ranked apart: in one such study their harms were 18.6 and 15.6 years. A fresh layout
+  for each future would count that as noise, but would be much slower and change every figure.
+- **Should a partial barrier keep mates apart?** We say no, so a fence that turns back 99% of cats
+  stops no litter, while one that turns back all of them stops every litter across it.
+- **Should cells that are too large be refused?** We accept them, though a cell holds one territory
+  at most. With 3 prey per km², the same ground has 148 territories in cells of 1 km, 130 at 5 km,
+  100 at 10 km and 25 at 20 km.
+- **Is the noise test's normal form enough?** It's too generous when only a handful of futures
+  differ, all by about as much. Four that agree give a lone corridor "loss harms", though chance
+  does that one time in eight. A stricter test would widen the noise and add ties.
 - **What does "most endanger" measure?** We rank by the years that ranges spend without a breeding
   pair. Counting emptyings would reward a closure, since a range that's cut off can only empty once.
 - **Is a range with only passing cats empty, and can a lone cat resettle it?** We say that it's
@@ -28,6 +40,8 @@
 - A range's count includes its cubs and wanderers. A cat that crosses a range within one season is
   neither an arrival nor a departure there.
 - A study that names a range "between ranges" is refused, since the ledger uses that name.
+- A range is judged as each season ends, so it doesn't empty if its last resident is replaced within
+  the season. Once it has emptied, it can't do so again until it's been resettled.
 - A range that starts with no cats hasn't emptied, but can be resettled.
 - A cell in both a range and a corridor belongs to the corridor, and no territory includes it.
 - Free cells take turns as a territory's core, richest first, and bare ground counts toward its
@@ -38,6 +52,7 @@
   shorten a mate's reach, and nor does poor habitat shorten that reach.
 - For walking, habitat below 0.01 counts as 0.01. The map's edge is a wall.
 - Two corridors whose harms are both within noise are always tied.
+- A study's file can't be a link to one outside its folder.
 - Only one corridor can be closed at a time. An option that's given twice is refused.
 - The changes to single ranges are tested for noise as a family of their own, apart from the
   ranking. So a range can change clearly while the corridor's whole harm is within noise.

@@ -24,8 +24,9 @@ each season's counts as CSV, the diary of all its cats, or the life of one:
     tmp/leopards follow examples/five-ranges 104
 
 The example's map and rates are invented. It takes 5 seconds on four cores, and a map the size of
-Kyrgyzstan, in 1 km cells with eight corridors, about 3½ minutes and 80 MB. A study that can't be
-read or is wrong exits with 1, and a wrong command line with 2.
+Kyrgyzstan, in 1 km cells with eight corridors, about 3½ minutes and 80 MB. Every future is kept
+until the end, which for the example is about 1 GB a million. A study that can't be read or is wrong
+exits with 1, and a wrong command line with 2.
 
 ## Reading the report
 - A range **empties** when no cat holds a territory there. It's **resettled** when it next has a
@@ -33,7 +34,9 @@ read or is wrong exits with 1, and a wrong command line with 2.
 - A corridor's **harm** is the mean number of pairless years that closing it adds, summed over the
   ranges. Large ranges seldom lose their last pair, so the small ones decide it.
 - **Noise** is the largest harm that chance could plausibly give, by a paired sign-flip test at 5%
-  with Bonferroni's correction. More futures shrink it. It doesn't measure errors in your inputs.
+  with Bonferroni's correction. More futures shrink it. The test is in its normal form, so it can
+  understate the noise if only a handful of futures differ. It doesn't measure errors in your
+  inputs, or the luck of how a range was divided into territories, which every future shares.
 - A corridor ranks above another only if their difference passes that test too. Otherwise they're
   **tied**, along with any that lie between them.
 
@@ -84,7 +87,8 @@ These are proved for every run that finishes. It isn't proved that none crashes.
 **The books**
 - In every season, each range's books reconcile, match the cats that are in it, and open with the
   count that the last season closed with. Counting the land between ranges, there are as many
-  arrivals as departures.
+  arrivals as departures. Looking up which range a cat's cell is in, and booking each change under
+  the right heading, are only tested.
 - Each range's totals in `rank`'s report reconcile, with all corridors open and with each one
   closed. That they add up the right futures is only tested.
 
@@ -94,15 +98,17 @@ These are proved for every run that finishes. It isn't proved that none crashes.
 - Every such female is found, once. A range is pairless just when none lives there, and vacant just
   when no cat there holds a territory. Counting pairless years, emptyings and resettlements from
   that is only tested.
-- No two females, and no two males, hold the same territory.
+- No two females, and no two males, hold the same territory. That rests on a check each time a cat
+  claims one, which would stop the run.
 
 **Ties**
 - If the noise test, with its correction, doesn't separate two corridors' futures, the report gives
   them the same rank and marks both as tied. Adding up a future's harm, the test's arithmetic and
   thresholds, and the noise in single ranges' changes are only tested.
-- The ranking lists each corridor once, by falling harm. It always ties two that do the same harm in
-  every future, and begins a new rank wherever all those above are separated from all those below.
-  That the report keeps this order and adds no ties is only tested.
+- The ranking lists each corridor once, by the mean harm that its own closing adds, largest first.
+  It always ties two that do the same harm in every future, and begins a new rank wherever all those
+  above are separated from all those below. That the report keeps this order and adds no ties is
+  only tested.
 
 **Barriers**
 - No walk leads out of an area that solid barriers, the closed corridor and the map's edges wall in,
@@ -114,4 +120,5 @@ Only tested, besides: reading a study; dividing it into territories; the rates, 
 lengths of walks; that closing a corridor which no cat can reach changes nothing; and printing the
 text, JSON, ledger and diary. src/audit.tests replays futures on generated maps with its own books
 and distances, and checks both what happened and what had to. src/forecast.tests works out a
-forecast's totals, harms and noise again, the plain way.
+forecast's totals, harms and noise again, the plain way, and src/territories.tests does the same for
+territories.
