@@ -9,7 +9,8 @@ import ./terrain { Ground, Terrain }
 // barrier, : is half a barrier and . is open land.
 pub fn sketch(rows: [Str]) -> Terrain {
   marks = rows.join("").into_bytes()
-  range_count = "ABC".bytes.count(letter => marks.has(letter))
+  last_range = marks.filter_map(mark => "abc".bytes.find(mark.lower_ascii())).max()
+  range_count = last_range.map(range => range + 1) else 0
   cells = marks.map(mark => Ground {
     habitat: 1.0,
     prey_per_km2: if "abc".bytes.has(mark) { 0.0 } else { 2.0 },
