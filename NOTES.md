@@ -5,21 +5,12 @@
   their turns from the north-west. So noise leaves the layout out, and two passes that mirror each
   other can be ranked apart: in one such study their harms were 18.6 and 15.6 years. A fresh layout
   for each future would count that as noise, but would be much slower and change every figure.
-- **Should a partial barrier keep mates apart?** We say no, so a fence that turns back 99% of cats
-  stops no litter, while one that turns back all of them stops every litter across it.
 - **Should cells that are too large be refused?** We accept them, though a cell holds one territory
   at most. With 3 prey per km², the same ground has 148 territories in cells of 1 km, 130 at 5 km,
   100 at 10 km and 25 at 20 km.
 - **Is the noise test's normal form enough?** It's too generous when only a handful of futures
   differ, all by about as much. Four that agree give a lone corridor "loss harms", though chance
   does that one time in eight. A stricter test would widen the noise and add ties.
-- **What does "most endanger" measure?** We rank by the years that ranges spend without a breeding
-  pair. Counting emptyings would reward a closure, since a range that's cut off can only empty once.
-- **Is a range with only passing cats empty, and can a lone cat resettle it?** We say that it's
-  empty, and that resettling takes a female who can breed.
-- **Can a male without a territory father cubs?** We say no.
-- **Are the ages and defaults right for Kyrgyzstan?** The spec gives none. Those in README.md are
-  rough guesses that a biologist should review.
 
 ## Rules that must always hold
 1. Every range's count reconciles exactly with its births, deaths, arrivals and departures.
@@ -48,8 +39,8 @@
   area. If one falls short, the nearest hundredth of the cells that it reached lose their turn.
 - A territory's prey, habitat or area, or a mate's distance, meets its limit if it's within a
   millionth of it.
-- A partial barrier applies at each of its cells that a cat enters. It doesn't divide a territory or
-  shorten a mate's reach, and nor does poor habitat shorten that reach.
+- A partial barrier applies at each of its cells that a cat enters. It doesn't divide a territory.
+- Poor habitat doesn't shorten a mate's reach.
 - For walking, habitat below 0.01 counts as 0.01. The map's edge is a wall.
 - Two corridors whose harms are both within noise are always tied.
 - A study's file can't be a link to one outside its folder.

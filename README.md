@@ -53,7 +53,8 @@ which QGIS and ArcGIS export, must cover the same cells, in a projection measure
 | corridors.asc | the id of its corridor, or 0 | 0 |
 
 Closing a corridor makes its cells impassable. Cats may still walk round it, so draw it across the
-whole pass. study.json has the rest:
+whole pass. A partial barrier doesn't keep mates apart: a fence that turns back 99% of cats stops no
+litter, and only a solid one, of 1, does. study.json has the rest:
 
 | Key | Meaning | Default |
 |-|-|-|
@@ -75,11 +76,13 @@ The defaults are rough guesses, so replace them with field data.
 ## The model
 Each range is divided into fixed territories, grown from its richest cells until they hold enough
 prey. A cell is never split, so use cells much smaller than a territory. One female and one male can
-hold each. Cubs are born in spring, leave their mother after seven seasons, breed from three years
-and die by fifteen. A wanderer walks until it enters a territory that's vacant for its sex, and
-keeps that for life. It steps onto poorer habitat with a chance equal to the ratio of the two
-suitabilities, and otherwise veers aside. Inbreeding, harsh years and changes in prey aren't
-modelled, so the risk to small ranges is probably understated.
+hold each, and only a male who holds one fathers cubs.
+
+Cubs are born in spring, leave their mother after seven seasons, breed from three years and die by
+fifteen. Like the defaults, these ages are rough guesses. A wanderer walks until it enters a
+territory that's vacant for its sex, and keeps that for life. It steps onto poorer habitat with a
+chance equal to the ratio of the two suitabilities, and otherwise veers aside. Inbreeding, harsh
+years and changes in prey aren't modelled, so the risk to small ranges is probably understated.
 
 ## What's proved, and what's tested
 These are proved for every run that finishes. It isn't proved that none crashes.
