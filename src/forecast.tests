@@ -1,4 +1,4 @@
-import ./sketches { sketched_study, steady_rates }
+import ./sketches { childless, sketched_study, steady_rates }
 
 const short = Plan { futures: 20, years: 5, seed: 1 }
 
@@ -23,6 +23,29 @@ test "a small range's pass outranks a large range's" {
   )
   closures = run(study, Plan { futures: 40, years: 30, seed: 1 }).closures
   expect closures[0].corridor == "Pass 1" and not closures[0].is_tied
+}
+
+// A's female has a mate just while Pass 0 is open, so closing it costs a year in every future.
+fn lone_pair(row: Str, futures: Count) -> List<Closure> {
+  study = sketched_study([row], [(1, 0), (0, 1)], childless)
+  run(study, Plan { futures, years: 1, seed: 1 }).closures
+}
+
+test "four futures that agree are within noise, and twenty are clear of it" {
+  (futures, noise) = each((4, 1.0), (20, 0.4))
+  closure = lone_pair("A0B", futures)[0]
+  expect closure.extra_pairless_years == Difference { mean: 1.0, noise }
+  expect closure.ranges[0].extra_pairless_years.is_clear() == (futures == 20)
+}
+
+test "six futures that agree don't rank two corridors apart" {
+  closures = lone_pair("A0B1", 6)
+  expect closures.map(closure => closure.extra_pairless_years)
+    == [Difference { mean: 1.0, noise: 1.0 }, Difference { mean: 0.0, noise: 0.0 }]
+  expect closures.all(closure => closure.rank == 1 and closure.is_tied)
+  expect closures.all(
+    closure => closure.ranges.all(range => not range.extra_pairless_years.is_clear())
+  )
 }
 
 test "the seed alone decides the forecast" {

@@ -77,6 +77,9 @@ pub fn steady_rates(litter_size: F64, survival: F64) -> UncertainRates {
   }
 }
 
+// No cat is born, and none dies but of old age.
+pub const childless = UncertainRates { ..steady_rates(1.0, 1.0), birth: exactly(0.0) }
+
 // `founders` has the females and the males of each range in the sketch.
 pub fn sketched_study(
   rows: [Str],
