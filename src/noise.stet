@@ -13,6 +13,10 @@ pub spec fn is_mean_excess(mean: F64, first: [Int], second: [Int]) -> Bool {
   Int.min_value() <= excess <= Int.max_value() and mean == F64(excess) / F64(first.size)
 }
 
+pub spec fn futures_differing(first: [Int], second: [Int]) -> Int {
+  range_list(0, first.size).count(future => first.get(future) != second.get(future))
+}
+
 // Compares two scores for each of the same futures. If there were no real difference, each future's
 // would be as likely to be negative as positive, so the variance of their total would be the sum of
 // their squares. This is the paired sign-flip test in its normal form. Unlike a t test, it isn't

@@ -50,10 +50,12 @@ pub fn rank(open: [Int], closed: [List<Int>]) -> List<Ranked> {
     }
   }
 
-  // Whatever the test's threshold, closures that do the same harm in every future share a rank.
+  // Whatever the test's threshold, closures share a rank unless their harms differ in six futures
+  // or more, since five agree by chance one time in sixteen.
   claim every below, lower in result {
     every above in 0..below {
-      result[above].rank == lower.rank or closed[result[above].corridor] != closed[lower.corridor]
+      result[above].rank == lower.rank
+        or noise.futures_differing(closed[result[above].corridor], closed[lower.corridor]) >= 6
     }
   }
 

@@ -54,3 +54,28 @@ test "pure noise raises a false alarm in at most one study of twenty" {
 
   expect alarms <= 400 / 20
 }
+
+// If closing the first corridor did nothing, each way of signing its differences would be as likely
+// as any other. So these ways give the exact chance of a false alarm.
+test "however few futures differ, chance alone seldom makes a harm clear or breaks a tie" (
+  seed: u64,
+) {
+  var rng = random.new(seed)
+  (corridors, comparisons) = each((1, 1), (2, 3), (3, 6))
+  (least, most) = (rng.between(1, 9), rng.between(9, 12))
+  gaps = List.filled_by(rng.between(1, 9), _ => rng.between(least, most))
+  open = List.filled_by(gaps.size + rng.below(30), _ => rng.between(12, 99))
+
+  ways = 2.pow(gaps.size)
+  var alarms = 0
+  for way in 0..ways {
+    var closed = List.filled(corridors, open)
+    for future, gap in gaps {
+      closed[0][future] += if ((way >> future) & 1) == 0 { gap } else { -gap }
+    }
+
+    if rank(open, closed).any(ranked => ranked.rank > 1 or ranked.effect.is_clear()) { alarms += 1 }
+  }
+
+  expect 20 * comparisons * alarms <= ways
+}
