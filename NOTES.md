@@ -8,14 +8,12 @@
 - **Should cells that are too large be refused?** We accept them, though a cell holds one territory
   at most. With 3 prey per km², the same ground has 148 territories in cells of 1 km, 130 at 5 km,
   100 at 10 km and 25 at 20 km.
-- **Is the noise test's normal form enough?** It's too generous when only a handful of futures
-  differ, all by about as much. Four that agree give a lone corridor "loss harms", though chance
-  does that one time in eight. A stricter test would widen the noise and add ties.
 
 ## Rules that must always hold
 1. Every range's count reconciles exactly with its births, deaths, arrivals and departures.
 2. A female breeds only when she holds a territory within reach of an adult male.
-3. Corridors whose effects can't be separated from trial noise are reported as tied.
+3. Corridors whose effects can't be separated from trial noise are reported as tied, however few
+   futures differ.
 4. No two females, and no two males, ever hold the same territory.
 5. No cat walks or mates through a solid barrier or a closed corridor.
 6. The same study and seed give the same report, and closing a corridor that no cat can reach

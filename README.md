@@ -34,9 +34,10 @@ exits with 1, and a wrong command line with 2.
 - A corridor's **harm** is the mean number of pairless years that closing it adds, summed over the
   ranges. Large ranges seldom lose their last pair, so the small ones decide it.
 - **Noise** is the largest harm that chance could plausibly give, by a paired sign-flip test at 5%
-  with Bonferroni's correction. More futures shrink it. The test is in its normal form, so it can
-  understate the noise if only a handful of futures differ. It doesn't measure errors in your
-  inputs, or the luck of how a range was divided into territories, which every future shares.
+  with Bonferroni's correction. A harm is clear only if it's larger, and more futures shrink it. The
+  test is exact when 20 or fewer futures differ, and takes its normal form when more do. It doesn't
+  measure errors in your inputs, or the luck of how a range was divided into territories, which
+  every future shares.
 - A corridor ranks above another only if their difference passes that test too. Otherwise they're
   **tied**, along with any that lie between them.
 
@@ -106,12 +107,15 @@ These are proved for every run that finishes. It isn't proved that none crashes.
 
 **Ties**
 - If the noise test, with its correction, doesn't separate two corridors' futures, the report gives
-  them the same rank and marks both as tied. Adding up a future's harm, the test's arithmetic and
-  thresholds, and the noise in single ranges' changes are only tested.
+  them the same rank and marks both as tied. Adding up a future's harm, and what the test is given
+  for single ranges' changes, are only tested.
+- When 20 or fewer futures differ, the test's noise is the exact one: the smallest size of total
+  that at most 5% of the ways of signing their differences exceed, after the correction. Its normal
+  form is only tested.
 - The ranking lists each corridor once, by the mean harm that its own closing adds, largest first.
-  It always ties two that do the same harm in every future, and begins a new rank wherever all those
-  above are separated from all those below. That the report keeps this order and adds no ties is
-  only tested.
+  It always ties two if one leads by harms that differ in five futures or fewer, or in none, and
+  begins a new rank wherever all those above are separated from all those below. That the report
+  keeps this order and adds no ties is only tested.
 
 **Barriers**
 - No walk leads out of an area that solid barriers, the closed corridor and the map's edges wall in,

@@ -163,9 +163,9 @@ fn harms(ranges: [RangeTrials], plan: Plan) -> List<Int> {
 }
 
 fn changes(open: [RangeTrials], closed: [RangeTrials], corridor_count: Int) -> List<ChangedRange> {
-  deviations = noise.deviations_needed(corridor_count * open.size)
+  comparisons = corridor_count * open.size
   List.filled_by(open.size, range => {
-    extra = noise.compare(closed[range].pairless_seasons, open[range].pairless_seasons, deviations)
+    extra = noise.compare(closed[range].pairless_seasons, open[range].pairless_seasons, comparisons)
     ChangedRange {
       name: open[range].name,
       extra_pairless_years: in_years(extra),

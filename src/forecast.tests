@@ -1,4 +1,5 @@
 import ./sketches { childless, sketched_study, steady_rates }
+import ./sign_flips { plain_exact_noise }
 
 const short = Plan { futures: 20, years: 5, seed: 1 }
 
@@ -92,12 +93,18 @@ fn pairless_years(futures: [List<Outcome>], ranges: [Int]) -> List<F64> {
   futures.map(by_range => F64(ranges.sum(range => by_range[range].pairless_seasons)) / 4.0)
 }
 
-fn plain_difference(first: [F64], second: [F64], deviations: F64) -> Difference {
+// `deviations` is the threshold that the normal tables give for that many comparisons.
+data Correction { comparisons: Int, deviations: F64 }
+
+fn plain_difference(first: [F64], second: [F64], correction: Correction) -> Difference {
   gaps = List.filled_by(first.size, at => first[at] - second[at])
-  Difference {
-    mean: gaps.sum() / F64(gaps.size),
-    noise: deviations * gaps.sum(gap => gap * gap).sqrt() / F64(gaps.size),
+  noise = if gaps.count(gap => gap != 0.0) <= 20 {
+    plain_exact_noise(gaps, correction.comparisons)
+  } else {
+    correction.deviations * gaps.sum(gap => gap * gap).sqrt() / F64(gaps.size)
   }
+
+  Difference { mean: gaps.sum() / F64(gaps.size), noise }
 }
 
 fn check_difference(reported: Difference, plain: Difference) {
@@ -124,12 +131,12 @@ fn check_summary(reported: RangeSummary, futures: [Outcome]) {
   }
 }
 
-test "every figure of a forecast matches a plain reckoning" (seed: Int) {
-  // The thresholds come from the normal tables, for 3, 6 and 9 comparisons.
-  (map, for_ranking, for_ranges) =
-    each(("BB0AAAA1C", 2.39397980, 2.63825727), ("BB0AAAA1C2", 2.63825727, 2.77292129))
+fn check_every_figure(plan: Plan) {
+  three = Correction { comparisons: 3, deviations: 2.39397980 }
+  six = Correction { comparisons: 6, deviations: 2.63825727 }
+  nine = Correction { comparisons: 9, deviations: 2.77292129 }
+  (map, for_ranking, for_ranges) = each(("BB0AAAA1C", three, six), ("BB0AAAA1C2", six, nine))
   study = sketched_study([map], [(3, 2), (0, 1), (1, 1)], steady_rates(4.0, 0.8))
-  plan = Plan { futures: 16, years: 8, seed }
   found = run(study, plan)
   open = plain_futures(study, none, plan)
   expect found.ranges.map(range => "{range.name} {range.territories}") == ["A 4", "B 2", "C 1"]
@@ -159,4 +166,12 @@ test "every figure of a forecast matches a plain reckoning" (seed: Int) {
       )
     }
   }
+}
+
+test "every figure of a forecast matches a plain reckoning" (seed: Int) {
+  check_every_figure(Plan { futures: 16, years: 8, seed })
+}
+
+test "so it does when more than 20 futures differ" {
+  check_every_figure(Plan { futures: 200, years: 8, seed: 1 })
 }

@@ -14,7 +14,7 @@ test "rank reports on the futures that were asked for" with scenarios {
   with_study(() => {
     printed = run_command("rank strip --futures 16 --years 4 --seed 3").stdout
     expect printed.starts_with("16 futures of 4 years, seed 3\n")
-    expect printed.contains("\n1     Pass      +1.25  ±0.61  loss harms\n")
+    expect printed.contains("\n1     Pass      +1.25  ±0.63  loss harms\n")
   })
 }
 

@@ -13,46 +13,132 @@ pub spec fn is_mean_excess(mean: F64, first: [Int], second: [Int]) -> Bool {
   Int.min_value() <= excess <= Int.max_value() and mean == F64(excess) / F64(first.size)
 }
 
-pub spec fn futures_differing(first: [Int], second: [Int]) -> Int {
-  range_list(0, first.size).count(future => first.get(future) != second.get(future))
+// The size of the difference in each future that has one.
+pub spec fn gaps_between(first: [Int], second: [Int]) -> [Int] {
+  (some(one), some(other)) = (first.last(), second.last()) else return []
+  earlier = gaps_between(first[..first.size - 1], second[..second.size - 1])
+  if one == other { earlier } else { earlier + [(one - other).abs()] }
 }
 
-// Compares two scores for each of the same futures. If there were no real difference, each future's
-// would be as likely to be negative as positive, so the variance of their total would be the sum of
-// their squares. This is the paired sign-flip test in its normal form. Unlike a t test, it isn't
-// fooled by a handful of futures that happen to agree.
-pub fn compare(first: [Int], second: [Int], deviations: F64) -> Difference {
-  require first.size == second.size, first.size > 0
-  claim is_mean_excess(result.mean, first, second)
-  claim if first == second { result.mean == 0.0 and not result.is_clear() }
+// The chance of even one false alarm among all the comparisons is kept within one in this many, by
+// sharing it out between them (Bonferroni's correction).
+const false_alarm_odds = 20
 
-  var total = 0, squares = 0.0
+const most_futures_for_exact_test = 20
+
+// Compares two scores for each of the same futures, as one of this many comparisons. If there were
+// no real difference, each future's would be as likely to be negative as positive. This is the
+// paired sign-flip test, which unlike a t test isn't fooled by futures that happen to agree.
+pub fn compare(first: [Int], second: [Int], comparisons: Int) -> Difference {
+  require first.size == second.size, first.size > 0, comparisons >= 1
+  claim is_mean_excess(result.mean, first, second)
+  claim if gaps_between(first, second).size <= 20 {
+    any size: Int {
+      is_exact_noise(size, gaps_between(first, second), comparisons)
+        and result.noise == F64(size) / F64(first.size)
+    }
+  }
+
+  // Five futures agree by chance one time in sixteen, so a clear lead takes at least six.
+  claim if result.is_clear() and first.sum() >= second.sum() {
+    gaps_between(first, second).size >= 6
+  }
+
+  var total = 0, gaps = List<Gap>()
   for future, score in first {
-    invariant total == first[..future].sum() - second[..future].sum()
-    invariant if first == second { squares == 0.0 }
+    invariant total == first[..future].sum() - second[..future].sum() and total <= gaps.sum()
+    invariant gaps == gaps_between(first[..future], second[..future])
 
     difference = score - second[future]
     total += difference
-    squares += F64(difference) * F64(difference)
+    if difference != 0 { gaps.push(difference.abs()) }
   }
 
-  Difference {
-    mean: F64(total) / F64(first.size),
-    noise: deviations * squares.sqrt() / F64(first.size),
+  noise = if gaps.size <= most_futures_for_exact_test {
+    F64(exact_noise(gaps, comparisons))
+  } else {
+    // The variance of the total is the sum of the squares.
+    deviations_needed(comparisons) * gaps.sum(gap => F64(gap) * F64(gap)).sqrt()
   }
+
+  // Rounding can't lift a total that's within its noise above it.
+  prove if gaps.size < 6 and total >= 0 { 0.0 <= F64(total) <= noise <= 1e19 }
+  prove if gaps.size < 6 and total >= 0 {
+    0.0 <= F64(total) / F64(first.size) <= noise / F64(first.size)
+  }
+
+  Difference { mean: F64(total) / F64(first.size), noise: noise / F64(first.size) }
 }
 
-const false_alarm_chance = 0.05
+// The size of one future's difference.
+type Gap = Int where it > 0
 
-// How many standard deviations a difference needs, so that the chance of even one false alarm among
-// all the comparisons stays within `false_alarm_chance` (Bonferroni's correction).
-pub fn deviations_needed(comparisons: Int) -> F64 {
+// Of all the ways to add or subtract each gap from `start`, how many end further than `size`
+// from 0.
+spec fn ways_exceeding(gaps: [Int], start: Int, size: Int) -> Int {
+  claim result >= 0
+  claim if every gap in gaps { gap > 0 } {
+    (result == 0) == (start.abs() + gaps.sum() <= size)
+      and if start.abs() - gaps.sum() > size { result == 1 << gaps.size }
+  }
+
+  if gaps.size == 0 {
+    return if start.abs() > size { 1 } else { 0 }
+  }
+
+  ways_exceeding(gaps[1..], start + gaps[0], size)
+    + ways_exceeding(gaps[1..], start - gaps[0], size)
+}
+
+spec fn is_seldom_exceeded(size: Int, gaps: [Int], comparisons: Int) -> Bool {
+  100 * ways_exceeding(gaps, 0, size) * comparisons <= 5 * (1 << gaps.size)
+}
+
+// Whether it's the smallest size that no more than 5% of the ways exceed, after the correction.
+spec fn is_exact_noise(size: Int, gaps: [Int], comparisons: Int) -> Bool {
+  size >= 0
+    and is_seldom_exceeded(size, gaps, comparisons)
+    and (size == 0 or not is_seldom_exceeded(size - 1, gaps, comparisons))
+}
+
+fn exact_noise(gaps: [Gap], comparisons: Int) -> Int {
+  require gaps.size <= most_futures_for_exact_test, comparisons >= 1
+  claim is_exact_noise(result, gaps, comparisons)
+  claim if gaps.size < 6 { result == gaps.sum() }
+
+  allowed = (1 << gaps.size) / (false_alarm_odds * comparisons)
+  var low = 0, high = gaps.sum()
+  while low < high {
+    invariant 0 <= low <= high <= gaps.sum()
+    invariant ways_exceeding(gaps, 0, high) <= allowed
+    invariant low == 0 or ways_exceeding(gaps, 0, low - 1) > allowed
+
+    middle = low + (high - low) / 2
+    if count_exceeding(gaps, 0, middle) > allowed { low = middle + 1 } else { high = middle }
+  }
+
+  high
+}
+
+// It stops early wherever the gaps that are left are too small to matter.
+fn count_exceeding(gaps: [Gap], start: Int, size: Int) -> Int {
+  claim result == ways_exceeding(gaps, start, size)
+
+  leeway = gaps.sum()
+  if start.abs() + leeway <= size { return 0 }
+  if start.abs() - leeway > size { return 1 << gaps.size }
+  count_exceeding(gaps[1..], start + gaps[0], size)
+    + count_exceeding(gaps[1..], start - gaps[0], size)
+}
+
+// How many standard deviations a difference needs, in the test's normal form.
+fn deviations_needed(comparisons: Int) -> F64 {
   require comparisons >= 1
 
   var low = 0.0, high = 10.0
   for _ in 0..50 {
     middle = (low + high) / 2.0
-    if chance_beyond(middle) * F64(comparisons) > false_alarm_chance {
+    if chance_beyond(middle) * F64(comparisons) > 1.0 / F64(false_alarm_odds) {
       low = middle
     } else {
       high = middle

@@ -11,8 +11,8 @@ pub spec fn clearly_differ(first: [Int], second: [Int], maps: Int) -> Bool {
   opaque
   pairs = maps * (maps - 1) / 2
   1 <= pairs <= Int.max_value()
-    and noise.compare(first, second, noise.deviations_needed(pairs)) returns _
-    and noise.compare(first, second, noise.deviations_needed(pairs)).is_clear()
+    and noise.compare(first, second, pairs) returns _
+    and noise.compare(first, second, pairs).is_clear()
 }
 
 // Two closures are separated if their harms differ from each other, and one's from the open map's.
@@ -50,12 +50,13 @@ pub fn rank(open: [Int], closed: [List<Int>]) -> List<Ranked> {
     }
   }
 
-  // Whatever the test's threshold, closures share a rank unless their harms differ in six futures
-  // or more, since five agree by chance one time in sixteen.
+  // Whatever the test's threshold, a lead in five futures or fewer never breaks a tie.
   claim every below, lower in result {
     every above in 0..below {
-      result[above].rank == lower.rank
-        or noise.futures_differing(closed[result[above].corridor], closed[lower.corridor]) >= 6
+      (more, less) = (closed[result[above].corridor], closed[lower.corridor])
+      if more.sum() >= less.sum() and noise.gaps_between(more, less).size <= 5 {
+        result[above].rank == lower.rank
+      }
     }
   }
 
@@ -76,8 +77,8 @@ pub fn rank(open: [Int], closed: [List<Int>]) -> List<Ranked> {
   if closed.is_empty() { return [] }
 
   // Each closure is compared with the open map, and with every other closure.
-  deviations = noise.deviations_needed(closed.size * (closed.size + 1) / 2)
-  effects = closed.map(harms => noise.compare(harms, open, deviations))
+  comparisons = closed.size * (closed.size + 1) / 2
+  effects = closed.map(harms => noise.compare(harms, open, comparisons))
   prove every corridor, effect in effects {
     effect.is_clear() == clearly_differ(closed[corridor], open, closed.size + 1)
   }
@@ -87,7 +88,7 @@ pub fn rank(open: [Int], closed: [List<Int>]) -> List<Ranked> {
   // Two effects that are both lost in the noise are tied, even if they lie on either side of zero.
   is_apart = order.map(one => order.map(other => {
     (effects[one].is_clear() or effects[other].is_clear())
-      and noise.compare(closed[one], closed[other], deviations).is_clear()
+      and noise.compare(closed[one], closed[other], comparisons).is_clear()
   }))
 
   prove every above, row in is_apart {

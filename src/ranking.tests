@@ -32,10 +32,10 @@ test "corridors with no clear effect are tied" {
   expect places([harms(2, 30), harms(-2, 30)]) == [(0, 1), (1, 1)]
 }
 
-// A lead of one season in each of n futures is √n standard deviations. The normal tables ask for
-// 2.39 with 3 comparisons, 2.64 with 6 and 2.94 with 15.
+// Chance has n futures agree 2 times in 2^n. That has to be within 5%, divided by the 3, 6 or 15
+// comparisons.
 test "the more corridors there are, the more futures it takes to break a tie" {
-  (corridors, futures_needed) = each((2, 6), (3, 7), (5, 9))
+  (corridors, futures_needed) = each((2, 7), (3, 8), (5, 10))
   futures_ahead = each(futures_needed - 1, futures_needed)
   var closed = List.filled(corridors, harms(9, 0))
   for future in 0..futures_ahead { closed[0][future] += 1 }
