@@ -1,6 +1,7 @@
 // These tests run the real main on a simulated machine.
 import server/scenarios { CommandResult, run_command, write_file }
-import ./sketches { strip, strip_files }
+import ./assumptions { Assumptions, Corridor, Range }
+import ./sketches { childless, strip, strip_files }
 
 // The folder "strip" holds a study in which a pass leads from West to an empty East.
 fn with_study(scene: fn()) {
@@ -109,5 +110,63 @@ test "closing two corridors is refused, and doesn't quietly close just the last"
   with_study(() => {
     expect run_command("ledger strip --close Ford --close Pass")
       == CommandResult { exit_code: 2, stderr: "leopards: --close was given twice (see --help)\n" }
+  })
+}
+
+// Writes the folder "study", in cells of 10 km of perfect habitat, where no cat is born or dies.
+// A / ends each row of a grid. `ranges` has each one's name, females and males.
+fn write_study(
+  prey: Str,
+  range_ids: Str,
+  corridor_ids: Str,
+  ranges: [(Str, Int, Int)],
+  corridors: [Str],
+) {
+  rows = prey.split('/').list()
+  columns = rows[0].words().count()
+  header = "ncols {columns}\nnrows {rows.size}\nxllcorner 0\nyllcorner 0\ncellsize 10000\n"
+  write_file("study/habitat.asc", header + "1 ".repeat(columns * rows.size))
+  write_file("study/barriers.asc", header + "0 ".repeat(columns * rows.size))
+  write_file("study/prey.asc", header + prey.replace("/", "\n"))
+  write_file("study/ranges.asc", header + range_ids.replace("/", "\n"))
+  write_file("study/corridors.asc", header + corridor_ids.replace("/", "\n"))
+  write_file("study/study.json", json.encode(Assumptions {
+    ranges: List.filled_by(ranges.size, at => {
+      (name, females, males) = ranges[at]
+      Range { id: at + 1, name, females, males }
+    }),
+    corridors: List.filled_by(corridors.size, at => Corridor { id: at + 1, name: corridors[at] }),
+    rates: childless,
+  }))
+}
+
+// The male's territory has two cells, and only the nearer female is within reach of its core.
+fn write_mirrored_study(one_end: Str, other_end: Str, between_cells: Str) {
+  write_study(
+    "2 0 1 1 0 2".replace(" ", between_cells),
+    "1 0 2 2 0 3".replace(" ", between_cells),
+    "0 1 0 0 2 0".replace(" ", between_cells),
+    [(one_end, 1, 0), ("Middle", 0, 1), (other_end, 1, 0)],
+    ["{one_end} Pass", "{other_end} Pass"],
+  )
+}
+
+test "passes that mirror each other from west to east are tied" with scenarios {
+  with_study(() => {
+    write_mirrored_study("West", "East", " ")
+    expect run_command("rank study --years 1").stdout.contains("""
+      1 (tied)  West Pass  +0.50  ±0.05  loss harms
+      1 (tied)  East Pass  +0.50  ±0.05  loss harms
+      """)
+  })
+}
+
+test "so are those that mirror each other from north to south" with scenarios {
+  with_study(() => {
+    write_mirrored_study("North", "South", "/")
+    expect run_command("rank study --years 1 --futures 24").stdout.contains("""
+      1 (tied)  North Pass  +0.50  ±0.33  loss harms
+      1 (tied)  South Pass  +0.50  ±0.33  loss harms
+      """)
   })
 }
