@@ -1,4 +1,6 @@
-import ./sketches { childless, sketched_study, steady_rates }
+import random
+import ./assumptions { Movement, TerritoryNeeds }
+import ./sketches { childless, moved, sketch, sketched_study, steady_rates, study_on }
 import ./sign_flips { plain_exact_noise }
 
 const short = Plan { futures: 20, years: 5, seed: 1 }
@@ -47,6 +49,46 @@ test "six futures that agree don't rank two corridors apart" {
   expect closures.all(
     closure => closure.ranges.all(range => not range.extra_pairless_years.is_clear())
   )
+}
+
+// B is one male's territory, with drawn prey. A female lives beyond the pass on either side, and
+// the map is the same from the east as from the west.
+fn mirrored_study(edit rng: random.Rng, right_angles: Int) -> Study {
+  (width, height) = (rng.between(1, 6), rng.between(1, 4))
+  middle = "B".repeat(width)
+  var rows = List.filled(height, "##{middle}##")
+  rows[rng.below(height)] = "A0{middle}1C"
+
+  var land = sketch(rows.map(row => row[..])), prey = 0.0
+  columns = width + 4
+  drawn = List.filled_by(land.cells.size, _ => F64(rng.between(1, 2)))
+  for cell, edit ground in land.cells {
+    column = cell % columns
+    is_in_middle = ground.place == 1
+    ground.prey_per_km2 = if is_in_middle {
+      drawn[cell - column + min(column, columns - 1 - column)]
+    } else {
+      100.0
+    }
+
+    if is_in_middle { prey += 100.0 * ground.prey_per_km2 }
+  }
+
+  study_on(
+    moved(land, false, right_angles).land,
+    [(1, 0), (0, 1), (1, 0)],
+    childless,
+    Movement { mate_reach_km: 10.0 * F64(rng.between(2, width + 2)) },
+    TerritoryNeeds { prey, max_km2: 1e4 },
+  )
+}
+
+test "passes that mirror each other do the same harm, whichever way the map faces" (seed: Int) {
+  var rng = random.new(seed)
+  study = mirrored_study(edit rng, each(0..4))
+  closures = run(study, Plan { futures: 16, years: 1, seed }).closures
+  expect closures[0].extra_pairless_years == closures[1].extra_pairless_years
+  expect closures.all(closure => closure.rank == 1 and closure.is_tied)
 }
 
 test "the seed alone decides the forecast" {

@@ -1,8 +1,10 @@
 // Small landscapes for tests, drawn as text.
-import ./assumptions { Assumptions, Corridor, Movement, Range, Uncertain, UncertainRates }
+import ./assumptions {
+  Assumptions, Corridor, Movement, Range, TerritoryNeeds, Uncertain, UncertainRates,
+}
 import ./grid { Extent }
 import ./study { Study }
-import ./terrain { Ground, Terrain }
+import ./terrain { Cell, Ground, Terrain }
 
 // Each character is a cell 10 km wide. A, B and C are ranges, with prey for one territory in each
 // cell, and a, b and c are parts of them with no prey. 0, 1 and 2 are corridors, # is a solid
@@ -87,11 +89,40 @@ pub fn sketched_study(
   rates: UncertainRates,
   movement: Movement = Movement {},
 ) -> Study {
+  study_on(sketch(rows), founders, rates, movement)
+}
+
+pub fn study_on(
+  take land: Terrain,
+  founders: [(Size, Size)],
+  rates: UncertainRates,
+  movement: Movement = Movement {},
+  territory: TerritoryNeeds = TerritoryNeeds {},
+) -> Study {
   ranges = List.filled_by(founders.size, at => {
     Range { id: at + 1, name: "ABC"[at..at + 1], females: founders[at].0, males: founders[at].1 }
   })
 
-  corridor_count = "012".bytes.count(digit => rows.any(row => row.has(digit)))
+  corridor_count = Set.of(land.cells.filter_map(ground => ground.corridor)).size
   corridors = List.filled_by(corridor_count, at => Corridor { id: at + 1, name: "Pass {at}" })
-  Study.new(Assumptions { ranges, corridors, rates, movement }, sketch(rows))
+  Study.new(Assumptions { ranges, corridors, rates, territory, movement }, land)
+}
+
+// A map, and for each of its cells, the one that it was at first.
+pub data Moved { land: Terrain, origins: List<Cell> }
+
+// Mirrors the map from west to east if asked, and then turns it clockwise.
+pub fn moved(land: Terrain, is_mirrored: Bool, right_angles: Int) -> Moved {
+  var rows = List.filled_by(land.extent.rows, row => {
+    List.filled_by(land.extent.columns, column => Cell(row * land.extent.columns + column))
+  })
+
+  if is_mirrored { rows = rows.map(row => row.reversed()) }
+  for _ in 0..right_angles {
+    rows = List.filled_by(rows[0].size, column => rows.reversed().map(row => row[column]))
+  }
+
+  origins = rows.join([])
+  extent = Extent { ..land.extent, columns: rows[0].size, rows: rows.size }
+  Moved { land: Terrain { ..land, extent, cells: origins.map(cell => land.cells[cell]) }, origins }
 }

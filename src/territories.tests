@@ -1,5 +1,5 @@
 import random
-import ./sketches { sketch }
+import ./sketches { moved, sketch }
 
 // A sketch's cell has 100 km² and 200 prey.
 fn count(rows: [Str], needs: TerritoryNeeds) -> Int { carve(sketch(rows), needs).all.size }
@@ -217,4 +217,31 @@ test "every cell that can be a territory's core in its turn becomes one" (seed: 
     expect carve(land, TerritoryNeeds { prey, max_km2: 100.0 * F64(most_cells) }).by_cell
       == plain_carve(land, prey, most_cells)
   }
+}
+
+// Lists each cell that's in a territory with that territory's core, by where they were at first.
+fn cells_and_cores(layout: Territories, origins: [Cell]) -> List<(Cell, Cell)> {
+  var found = List<(Cell, Cell)>()
+  for cell, territory in layout.by_cell {
+    if territory is some(id) { found.push((origins[cell], origins[layout.all[id].core])) }
+  }
+
+  found.sorted()
+}
+
+fn layouts_on(map: sketches.Moved, needs: TerritoryNeeds) -> List<List<(Cell, Cell)>> {
+  [carve(map.land, needs)].map(layout => cells_and_cores(layout, map.origins)).sorted()
+}
+
+test "mirroring or turning a map gives the same layouts, mirrored or turned" (seed: u64) {
+  var rng = random.new(seed)
+  land = patchy_land(edit rng)
+  most_cells = rng.between(1, 30)
+  needs = TerritoryNeeds {
+    prey: 100.0 * F64(rng.between(1, 2 * most_cells)),
+    max_km2: 100.0 * F64(most_cells),
+  }
+
+  expect layouts_on(moved(land, each(false, true), each(0..4)), needs)
+    == layouts_on(moved(land, false, 0), needs)
 }
