@@ -1,10 +1,6 @@
 # Notes
 
 ## Open questions
-- **Should the territories' layout vary between futures?** It's fixed, and equally rich cells take
-  their turns from the north-west. So noise leaves the layout out, and two passes that mirror each
-  other can be ranked apart: in one such study their harms were 18.6 and 15.6 years. A fresh layout
-  for each future would count that as noise, but would be much slower and change every figure.
 - **Should cells that are too large be refused?** We accept them, though a cell holds one territory
   at most. With 3 prey per km², the same ground has 148 territories in cells of 1 km, 130 at 5 km,
   100 at 10 km and 25 at 20 km.
@@ -18,14 +14,14 @@
 5. No cat walks or mates through a solid barrier or a closed corridor.
 6. The same study and seed give the same report, and closing a corridor that no cat can reach
    changes nothing.
+7. Mirroring a map, or turning it by right angles, gives the same eight layouts, mirrored or turned.
 
 ## Other rules that a user would notice
 - A season has births, then deaths, then cubs leaving, then walks. Older wanderers walk first.
 - There's no pregnancy: a female's mate has to be within reach in the spring that she gives birth.
 - A litter is one cub plus a binomial draw of up to four more, each as likely female as male.
 - An orphan under a year old dies. An older one sets out on its own at once.
-- The first adults are 3 to 10 years old, in territories drawn at random for each future. A study
-  that starts more of one sex in a range than it has territories is refused.
+- The first adults are 3 to 10 years old, in territories drawn at random for each future.
 - A range's count includes its cubs and wanderers. A cat that crosses a range within one season is
   neither an arrival nor a departure there.
 - A study that names a range "between ranges" is refused, since the ledger uses that name.
@@ -35,6 +31,8 @@
 - A cell in both a range and a corridor belongs to the corridor, and no territory includes it.
 - Free cells take turns as a territory's core, richest first, and bare ground counts toward its
   area. If one falls short, the nearest hundredth of the cells that it reached lose their turn.
+- The diary numbers territories in the order that the future's layout made them, so a number may
+  mean other ground in another future.
 - A territory's prey, habitat or area, or a mate's distance, meets its limit if it's within a
   millionth of it.
 - A partial barrier applies at each of its cells that a cat enters. It doesn't divide a territory.

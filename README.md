@@ -10,11 +10,11 @@ That plays 1,000 futures of 50 years with every corridor open, and the same futu
 closed. It reports how often each range empties and is resettled, what each closure changes, and:
 
     Rank      Corridor          Harm  Noise  Effect
-    1         Juniper Gap     +11.76  ±1.80  loss harms
-    2         Marmot Pass      +8.24  ±1.51  loss harms
-    3 (tied)  Shepherd's Col   +2.40  ±0.84  loss harms
-    3 (tied)  Eagle Pass       +1.99  ±0.90  loss harms
-    5         Ibex Saddle      +0.64  ±0.77  within noise
+    1         Juniper Gap     +11.62  ±1.79  loss harms
+    2         Marmot Pass      +8.34  ±1.50  loss harms
+    3 (tied)  Eagle Pass       +1.65  ±0.95  loss harms
+    3 (tied)  Shepherd's Col   +1.59  ±0.85  loss harms
+    5         Ibex Saddle      +0.45  ±0.84  within noise
 
 `rank` takes `--futures`, `--years`, `--seed` and `--json`. To look inside one of its futures, print
 each season's counts as CSV, the diary of all its cats, or the life of one:
@@ -24,11 +24,13 @@ each season's counts as CSV, the diary of all its cats, or the life of one:
     tmp/leopards follow examples/five-ranges 104
 
 The example's map and rates are invented. It takes 5 seconds on four cores, and a map the size of
-Kyrgyzstan, in 1 km cells with eight corridors, about 3½ minutes and 80 MB. Every future is kept
+Kyrgyzstan, in 1 km cells with eight corridors, about 3½ minutes and 170 MB. Every future is kept
 until the end, which for the example is about 1 GB a million. A study that can't be read or is wrong
 exits with 1, and a wrong command line with 2.
 
 ## Reading the report
+- A range's **territories** are the fewest that it has in any of the eight layouts (see The model),
+  however few futures are run. A study that starts more of one sex there is refused.
 - A range **empties** when no cat holds a territory there. It's **resettled** when it next has a
   female who can breed. It's **pairless** whenever it has no such female.
 - A corridor's **harm** is the mean number of pairless years that closing it adds, summed over the
@@ -36,8 +38,8 @@ exits with 1, and a wrong command line with 2.
 - **Noise** is the largest harm that chance could plausibly give, by a paired sign-flip test at 5%
   with Bonferroni's correction. A harm is clear only if it's larger, and more futures shrink it. The
   test is exact when 20 or fewer futures differ, and takes its normal form when more do. It doesn't
-  measure errors in your inputs, or the luck of how a range was divided into territories, which
-  every future shares.
+  measure errors in your inputs. In particular, a small change in prey can still redraw a small
+  range's territories, and noise doesn't measure that.
 - A corridor ranks above another only if their difference passes that test too. Otherwise they're
   **tied**, along with any that lie between them.
 
@@ -75,9 +77,21 @@ Each rate is `{"low": …, "high": …}`, and each future draws its own value ev
 The defaults are rough guesses, so replace them with field data.
 
 ## The model
-Each range is divided into fixed territories, grown from its richest cells until they hold enough
+Each range is divided into territories, grown from its richest cells until they hold enough
 prey. A cell is never split, so use cells much smaller than a territory. One female and one male can
 hold each, and only a male who holds one fathers cubs.
+
+No input says where territories really lie. Equally rich or equally near cells can take their turns
+from any corner, by rows or by columns, and those eight orders give eight layouts. Futures take them
+in turn, whatever the seed, so future 9 has the layout of future 1. A future keeps its layout under
+every closure, and in `ledger` and `follow`. If `--futures` is a multiple of 8, all count equally.
+
+| Starting from | By rows | By columns |
+|-|-|-|
+| north-west | future 1 | future 5 |
+| south-east | future 2 | future 6 |
+| north-east | future 3 | future 7 |
+| south-west | future 4 | future 8 |
 
 Cubs are born in spring, leave their mother after seven seasons, breed from three years and die by
 fifteen. Like the defaults, these ages are rough guesses. A wanderer walks until it enters a
@@ -104,6 +118,10 @@ These are proved for every run that finishes. It isn't proved that none crashes.
   that is only tested.
 - No two females, and no two males, hold the same territory. That rests on a check each time a cat
   claims one, which would stop the run.
+- Futures take the eight layouts in turn, whatever the seed or the closure, and keep theirs from
+  season to season. A study is accepted only if every layout has room for its first adults. That a
+  mirrored or turned map has the same eight layouts, and the number of territories that's reported,
+  are only tested.
 
 **Ties**
 - If the noise test, with its correction, doesn't separate two corridors' futures, the report gives

@@ -214,14 +214,15 @@ test "every season of a future keeps the rules" (seed: u16, wants_closure: Bool)
   study = study_of(marks, movement)
   is_closed = wants_closure and marks.has('0')
   world = World.new(study, if is_closed { 0 } else { none })
+  number = 1 + Int(seed) % 8
   var audit = Audit {
     marks,
     km: distances(marks.bytes.map(mark => mark == '#' or (is_closed and mark == '0'))),
-    cores: study.territories.all.map(territory => territory.core),
+    cores: study.layouts[number - 1].all.map(territory => territory.core),
     movement,
   }
 
-  var played = Future.new(world, seed, 1)
+  var played = Future.new(world, seed, number)
   _ = audit.replay(played.events, 0)
   var standings = List<List<Standing>>(), seasons = List<List<Account>>()
   standings.push(List.filled_by(2, range => audit.standing(range, 0)))
@@ -236,7 +237,7 @@ test "every season of a future keeps the rules" (seed: u16, wants_closure: Bool)
     standings.push(List.filled_by(2, range => audit.standing(range, now + 1)))
   }
 
-  for range, outcome in outcomes.play(world, seed, 1, seasons.size) {
+  for range, outcome in outcomes.play(world, seed, number, seasons.size) {
     check_outcome(
       outcome,
       standings.map(by_range => by_range[range]),

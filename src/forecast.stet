@@ -7,7 +7,7 @@ import ./noise { Difference }
 import ./outcomes { Outcome }
 import ./population { Account }
 import ./ranking
-import ./study { Study }
+import ./study { Study, fewest_territories }
 
 // The bound only keeps the arithmetic in range. No run that long would finish.
 pub type Count = Int where 1 <= it <= 1_000_000_000
@@ -99,7 +99,7 @@ pub fn run(study: Study, plan: Plan) -> Forecast uses nothing {
 
   ranges = List.filled_by(open.size, range => OpenRange {
     name: open[range].name,
-    territories: study.territories.in_range(range).size,
+    territories: fewest_territories(study.layouts, range),
     summary: open[range].summary,
   })
 

@@ -1,7 +1,9 @@
 // Plays out one future, season by season.
+import parallel
 import random { Rng }
 import ./assumptions { Rates, largest_litter }
 import ./cats { Cat, CatId, Sex, Spot, Time, seasons_per_year }
+import ./layouts { LayoutId }
 import ./pairs { Pair }
 import ./population { Population }
 import ./study { Study }
@@ -10,7 +12,11 @@ import ./territories { Reach, TerritoryId }
 import ./walking { Footing, Gait }
 
 // A study with all its corridors open, or with one of them closed.
-pub type World { pub readonly study: read Study, footing: Footing, pub readonly reach: Reach }
+pub type World {
+  pub readonly study: read Study,
+  footing: Footing,
+  pub readonly reach: List<Reach>,  // By layout.
+}
 
 pub fn World.new(study: Study, closed: Size?) -> World {
   // Cats walk on the study's own map, with every cell of the closed corridor walled off and no
@@ -23,7 +29,8 @@ pub fn World.new(study: Study, closed: Size?) -> World {
   }
 
   land = if closed is some(corridor) { study.land.closing(corridor) } else { study.land }
-  reach = study.territories.reach(land, study.assumptions.movement.mate_reach_km)
+  reach_km = study.assumptions.movement.mate_reach_km
+  reach = parallel.map(study.layouts, layout => layout.reach(land, reach_km))
   World { study, footing: Footing.new(land), reach }
 }
 
@@ -48,6 +55,7 @@ fn event(cat: Cat, happening: Happening) -> Event {
 // The events and the population's accounts cover the latest season.
 pub type Future {
   rates: Rates,
+  pub readonly layout: LayoutId,
   pub readonly now: Time = 0,
   pub readonly population: Population,
   pub readonly events: List<Event> = [],
@@ -55,15 +63,20 @@ pub type Future {
 
 // The same seed and number give the same rates and first cats, whichever corridor is closed.
 pub fn Future.new(world: World, seed: Int, number: Int) -> Future {
+  // Futures take the eight layouts in turn, whatever the seed and whatever is closed.
+  claim if number >= 1 { result.layout == (number - 1) % 8 }
+
   var rng = random.stream(seed, number)
   assumed = world.study.assumptions
+  layout = layouts.of_future(number)
   var future = Future {
     rates: assumed.rates.draw(edit rng),
-    population: Population.new(assumed.ranges.size + 1, world.study.territories.all.size),
+    layout,
+    population: Population.new(assumed.ranges.size + 1, world.study.layouts[layout].all.size),
   }
 
   for place, range in assumed.ranges {
-    homes = world.study.territories.in_range(place)
+    homes = world.study.layouts[layout].in_range(place)
     for home in rng.sample(homes, range.females) {
       future.add_founder(world, :female, home, edit rng)
     }
@@ -79,7 +92,7 @@ const oldest_founder_years = 10
 fn Future.add_founder(edit self, world: World, sex: Sex, home: TerritoryId, edit rng: Rng) {
   years = rng.between(cats.adult_age / seasons_per_year, oldest_founder_years)
   at = @population.cats.size
-  spot = world.spot(world.study.territories.all[home].core)
+  spot = world.spot(world.study.layouts[@layout].all[home].core)
   @population.found(sex, -years * seasons_per_year, rng.next(), spot)
   @events.push(event(@population.cats[at], :founded))
   @settle(at, home)
@@ -97,6 +110,9 @@ pub fn Future.pass_season(edit self, world: World) {
     account.opening == (old @population).accounts[place].closing
   }
 
+  // A future keeps its layout.
+  claim @layout == old @layout
+
   @events.clear()
   @population.begin_period()
   if cats.season_of(@now) == :spring { @breed(world) }
@@ -107,7 +123,7 @@ pub fn Future.pass_season(edit self, world: World) {
 }
 
 pub fn Future.pairs(self, world: World) -> List<Pair> {
-  pairs.find(@population.cats, world.reach, @now)
+  pairs.find(@population.cats, world.reach[@layout], @now)
 }
 
 fn Future.breed(edit self, world: World) {
@@ -123,7 +139,7 @@ fn Future.breed(edit self, world: World) {
 
     for _ in 0..litter_size(@rates.litter_size, edit luck) {
       sex: Sex = if luck.chance(0.5) { :female } else { :male }
-      cub = @population.give_birth(pair, world.reach, @now, sex, luck.next())
+      cub = @population.give_birth(pair, world.reach[@layout], @now, sex, luck.next())
       @events.push(event(cub, :born(mother.id, @population.cats[pair.male].id)))
     }
   }
@@ -209,6 +225,6 @@ fn Future.disperse(edit self, world: World) {
 }
 
 fn Future.vacancy(self, world: World, cell: Cell, sex: Sex) -> TerritoryId? {
-  territory = try world.study.territories.by_cell[cell]
+  territory = try world.study.layouts[@layout].by_cell[cell]
   if @population.is_vacant(territory, sex) { territory } else { none }
 }

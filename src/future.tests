@@ -106,8 +106,8 @@ test "a wanderer stops at the first territory that's vacant for its own sex" {
 
 test "a wanderer claims a territory on entering it, without reaching its core" {
   var study = sketched_study(["BBAA"], [(1, 1), (0, 0)], steady_rates(1.0, 1.0), beeline)
-  study.territories = territories.carve(study.land, assumptions.TerritoryNeeds { prey: 400.0 })
-  expect study.territories.all[0].core == 0
+  study.layouts = layouts.carve_all(study.land, assumptions.TerritoryNeeds { prey: 400.0 })
+  expect study.layouts[0].all[0].core == 0
 
   claims = last_events(study, 8).filter(seen => seen.happening is :settled(0))
   expect claims.map(seen => seen.spot.cell) == [1]

@@ -44,7 +44,8 @@ fn standings(played: Future, world: World) -> List<Standing> {
   // A place is breeding just when a female there has a mate, wherever he lives.
   claim every place, standing in result {
     (standing == :breeding) == any she in played.population.cats {
-      she.spot.place == place and has_mate(she, played.population.cats, world.reach, played.now)
+      she.spot.place == place
+        and has_mate(she, played.population.cats, world.reach[played.layout], played.now)
     }
   }
 

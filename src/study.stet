@@ -1,10 +1,11 @@
 // Puts a study's files together, and refuses those that don't agree with each other.
 import ./assumptions { Assumptions, Code, Fraction }
 import ./grid { Extent, Grid }
-import ./terrain { Cell, Ground, Terrain }
+import ./layouts
+import ./terrain { Cell, Ground, Place, Terrain }
 import ./territories { Territories }
 
-pub data Study { assumptions: Assumptions, land: Terrain, territories: Territories }
+pub data Study { assumptions: Assumptions, land: Terrain, layouts: List<Territories> }
 
 pub data Problem { file: Text, reason: Text }
 
@@ -30,19 +31,28 @@ pub fn load<E>(contents_of: fn(Str) -> Text fails E) -> Study {
 pub fn Study.new(take assumed: Assumptions, take land: Terrain) -> Study {
   require land.range_count == assumed.ranges.size
 
+  // Whichever layout a future takes, each of the first adults has a territory.
+  claim if succeeds {
+    every place, range in assumed.ranges {
+      every layout in result.layouts {
+        max(range.females, range.males) <= layout.in_range(place).size
+      }
+    }
+  }
+
   for at, corridor in assumed.corridors {
     if not land.cells.any(ground => ground.corridor == at) {
       fail Problem { file: "corridors.asc", reason: "{corridor.name} has no cells" }
     }
   }
 
-  carved = territories.carve(land, assumed.territory)
+  carved = layouts.carve_all(land, assumed.territory)
   for place, range in assumed.ranges {
     if not land.cells.any(ground => ground.place == place) {
       fail Problem { file: "ranges.asc", reason: "{range.name} has no cells outside corridors" }
     }
 
-    room = carved.in_range(place).size
+    room = fewest_territories(carved, place)
     if max(range.females, range.males) > room {
       fail Problem {
         file: assumptions_file,
@@ -51,7 +61,15 @@ pub fn Study.new(take assumed: Assumptions, take land: Terrain) -> Study {
     }
   }
 
-  Study { assumptions: assumed, land, territories: carved }
+  Study { assumptions: assumed, land, layouts: carved }
+}
+
+// The number of territories that a range has whichever of the layouts a future takes.
+pub fn fewest_territories(carved: [Territories], range: Place) -> Int {
+  claim every layout in carved { result <= layout.in_range(range).size }
+  claim any layout in carved { result == layout.in_range(range).size }
+
+  carved.map(layout => layout.in_range(range).size).min() else panic("there are eight layouts")
 }
 
 type Layer { file: Text, grid: Grid }

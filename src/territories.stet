@@ -18,7 +18,8 @@ pub type Reach = List<List<TerritoryId>>
 // in 32 bits. So to miss a limit by a millionth is to meet it.
 fn is_at_least(amount: F64, limit: F64) -> Bool { amount >= limit * (1.0 - 1e-6) }
 
-// Grows each territory outward from the richest free cell until it holds enough prey.
+// Grows each territory outward from the richest free cell until it holds enough prey. Equally rich
+// or equally near cells take their turns row by row from the north-west.
 pub fn carve(take land: Terrain, needs: TerritoryNeeds) -> Territories {
   // No territory covers or straddles a corridor, so a closure leaves every territory whole.
   for edit ground in land.cells {

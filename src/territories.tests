@@ -1,4 +1,5 @@
 import random
+import ./layouts
 import ./sketches { moved, sketch }
 
 // A sketch's cell has 100 km² and 200 prey.
@@ -230,10 +231,10 @@ fn cells_and_cores(layout: Territories, origins: [Cell]) -> List<(Cell, Cell)> {
 }
 
 fn layouts_on(map: sketches.Moved, needs: TerritoryNeeds) -> List<List<(Cell, Cell)>> {
-  [carve(map.land, needs)].map(layout => cells_and_cores(layout, map.origins)).sorted()
+  layouts.carve_all(map.land, needs).map(layout => cells_and_cores(layout, map.origins)).sorted()
 }
 
-test "mirroring or turning a map gives the same layouts, mirrored or turned" (seed: u64) {
+test "mirroring or turning a map gives the same eight layouts, mirrored or turned" (seed: u64) {
   var rng = random.new(seed)
   land = patchy_land(edit rng)
   most_cells = rng.between(1, 30)
@@ -244,4 +245,12 @@ test "mirroring or turning a map gives the same layouts, mirrored or turned" (se
 
   expect layouts_on(moved(land, each(false, true), each(0..4)), needs)
     == layouts_on(moved(land, false, 0), needs)
+}
+
+test "the first future's layout is the one that goes from the north-west, row by row" (seed: u64) {
+  var rng = random.new(seed)
+  land = patchy_land(edit rng)
+  prey = 100.0 * F64(rng.between(1, 12))
+  expect layouts.carve_all(land, TerritoryNeeds { prey })[layouts.of_future(1)].by_cell
+    == plain_carve(land, prey, 5)
 }
