@@ -1,9 +1,7 @@
 # Notes
 
 ## Open questions
-- **Should cells that are too large be refused?** We accept them, though a cell holds one territory
-  at most. With 3 prey per km², the same ground has 148 territories in cells of 1 km, 130 at 5 km,
-  100 at 10 km and 25 at 20 km.
+None.
 
 ## Rules that must always hold
 1. Every range's count reconciles exactly with its births, deaths, arrivals and departures.
@@ -35,6 +33,10 @@
   mean other ground in another future.
 - A territory's prey, habitat or area, or a mate's distance, meets its limit if it's within a
   millionth of it.
+- So does the quarter of excess prey that a range may have without a warning. A range with no
+  territories gets no warning.
+- Warnings of large cells are printed even if the study is then refused for starting too many cats,
+  since they may be the reason.
 - A partial barrier applies at each of its cells that a cat enters. It doesn't divide a territory.
 - Poor habitat doesn't shorten a mate's reach.
 - For walking, habitat below 0.01 counts as 0.01. The map's edge is a wall.

@@ -77,9 +77,12 @@ Each rate is `{"low": …, "high": …}`, and each future draws its own value ev
 The defaults are rough guesses, so replace them with field data.
 
 ## The model
-Each range is divided into territories, grown from its richest cells until they hold enough
-prey. A cell is never split, so use cells much smaller than a territory. One female and one male can
-hold each, and only a male who holds one fathers cubs.
+Each range is divided into territories, grown from its richest cells until they hold enough prey.
+One female and one male can hold each, and only a male who holds one fathers cubs.
+
+A cell is never split, so use cells much smaller than a territory. If, in any layout, a range's
+territories hold on average over a quarter more prey than they need, every command warns of that
+range on standard error.
 
 No input says where territories really lie. Equally rich or equally near cells can take their turns
 from any corner, by rows or by columns, and those eight orders give eight layouts. Futures take them
@@ -141,9 +144,9 @@ These are proved for every run that finishes. It isn't proved that none crashes.
 
 The compiler also checks that a forecast uses no clock, and no randomness but its seed's.
 
-Only tested, besides: reading a study; dividing it into territories; the rates, litters, ages and
-lengths of walks; that closing a corridor which no cat can reach changes nothing; and printing the
-text, JSON, ledger and diary. src/audit.tests replays futures on generated maps with its own books
-and distances, and checks both what happened and what had to. src/forecast.tests works out a
-forecast's totals, harms and noise again, the plain way, and src/territories.tests does the same for
-territories.
+Only tested, besides: reading a study; dividing it into territories; the warning of large cells; the
+rates, litters, ages and lengths of walks; that closing a corridor which no cat can reach changes
+nothing; and printing the text, JSON, ledger and diary. src/audit.tests replays futures on generated
+maps with its own books and distances, and checks both what happened and what had to.
+src/forecast.tests works out a forecast's totals, harms and noise again, the plain way, and
+src/territories.tests does the same for territories.

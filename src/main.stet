@@ -33,7 +33,10 @@ Command is cli.Cli
 type NoSuchCorridor { name: Text }
 
 fn read_study(folder: cli.File) -> Study {
-  study.load(name => io.read_text("{folder.path()}/{name}"))
+  study.load(
+    name => io.read_text("{folder.path()}/{name}"),
+    warning => io.print_error("leopards: warning: {warning}"),
+  )
 }
 
 fn rank(loaded: Study, options: Rank) {

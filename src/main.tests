@@ -99,10 +99,15 @@ test "follow can keep to one cat and the births of its cubs" with scenarios {
 
 test "an unknown corridor or cat is refused" with scenarios {
   with_study(() => {
-    expect run_command("ledger strip --close Ford")
-      == CommandResult { exit_code: 2, stderr: "leopards: no corridor is named Ford\n" }
-    expect run_command("follow strip 15 --years 1")
-      == CommandResult { exit_code: 2, stderr: "leopards: this future has no cat 15\n" }
+    expect run_command("ledger strip --close Ford") == CommandResult {
+      exit_code: 2,
+      stderr: warning("East") + "leopards: no corridor is named Ford\n",
+    }
+
+    expect run_command("follow strip 15 --years 1") == CommandResult {
+      exit_code: 2,
+      stderr: warning("East") + "leopards: this future has no cat 15\n",
+    }
   })
 }
 
@@ -210,6 +215,54 @@ test "every command refuses more of one sex than that" with scenarios {
     expect run_command(command) == CommandResult {
       exit_code: 1,
       stderr: "leopards: study.json: Tor starts with too many cats: its territories hold 1 of each sex\n",
+    }
+  })
+}
+
+fn warning(range: Str) -> Text {
+  "leopards: warning: {range} may have too few territories, as they hold over a quarter more prey than they need: try smaller cells\n"
+}
+
+test "every command warns of cells that are too large, and prints what it would have"
+    with scenarios {
+  command = each("rank study --futures 1", "rank study --json", "ledger study", "follow study")
+  with_study(() => {
+    ranges: List<(Str, Int, Int)> = [("Broad", 1, 1), ("Fine", 1, 1)]
+    write_study("2.5 0 2.5", "1 0 2", "0 0 0", ranges, [])
+    quiet = run_command("{command} --years 1")
+    expect quiet.exit_code == 0 and quiet.stderr == ""
+
+    write_study("3 0 2.5", "1 0 2", "0 0 0", ranges, [])
+    expect run_command("{command} --years 1") == CommandResult { ..quiet, stderr: warning("Broad") }
+  })
+}
+
+test "a warning goes by the mean of a range's territories, and not by ground that's left over"
+    with scenarios {
+  (prey, is_warned) =
+    each(("3 2 0", false), ("3.1 2 0", true), ("2 1.9 0", false), ("1 0 0", false))
+  with_study(() => {
+    write_study(prey, "1 1 1", "0 0 0", [("Tor", 0, 0)], [])
+    expect run_command("follow study").stderr == if is_warned { warning("Tor") } else { "" }
+  })
+}
+
+test "one layout is enough for a warning, even if it isn't played" with scenarios {
+  with_study(() => {
+    // The middle cell takes 200 prey with its neighbour on one side, and 270 with the other.
+    write_study(each("0.5 1.5 1.2", "1.2 1.5 0.5"), "1 1 1", "0 0 0", [("Tor", 1, 1)], [])
+    expect run_command("rank study --years 1 --futures 1").stderr == warning("Tor")
+  })
+}
+
+test "each range gets its warning, even if the study is then refused" with scenarios {
+  with_study(() => {
+    write_study("9 0 9", "1 0 2", "0 0 0", [("Ала-Тоо", 2, 0), ("Lone Peak", 1, 1)], [])
+    expect run_command("rank study") == CommandResult {
+      exit_code: 1,
+      stderr: warning("Ала-Тоо")
+        + warning("Lone Peak")
+        + "leopards: study.json: Ала-Тоо starts with too many cats: its territories hold 1 of each sex\n",
     }
   })
 }

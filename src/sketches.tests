@@ -105,7 +105,7 @@ pub fn study_on(
 
   corridor_count = Set.of(land.cells.filter_map(ground => ground.corridor)).size
   corridors = List.filled_by(corridor_count, at => Corridor { id: at + 1, name: "Pass {at}" })
-  Study.new(Assumptions { ranges, corridors, rates, territory, movement }, land)
+  Study.new(Assumptions { ranges, corridors, rates, territory, movement }, land, _ => {})
 }
 
 // A map, and for each of its cells, the one that it was at first.

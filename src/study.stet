@@ -11,8 +11,9 @@ pub data Problem { file: Text, reason: Text }
 
 const assumptions_file = "study.json"
 
-// `contents_of` gives the text of the study's file with that name.
-pub fn load<E>(contents_of: fn(Str) -> Text fails E) -> Study {
+// `contents_of` gives the text of the study's file with that name, and `warn` is given each
+// warning.
+pub fn load<E>(contents_of: fn(Str) -> Text fails E, warn: fn(Str)) -> Study {
   assumed = assumptions.parse(contents_of(assumptions_file)) catch assumptions.Invalid(e) {
     fail Problem { file: assumptions_file, reason: e.reason }
   }
@@ -25,10 +26,10 @@ pub fn load<E>(contents_of: fn(Str) -> Text fails E) -> Study {
     corridors: read_layer("corridors.asc", contents_of),
   }
 
-  Study.new(assumed, layers.combine(assumed))
+  Study.new(assumed, layers.combine(assumed), warn)
 }
 
-pub fn Study.new(take assumed: Assumptions, take land: Terrain) -> Study {
+pub fn Study.new(take assumed: Assumptions, take land: Terrain, warn: fn(Str)) -> Study {
   require land.range_count == assumed.ranges.size
 
   // Whichever layout a future takes, each of the first adults has a territory.
@@ -47,6 +48,16 @@ pub fn Study.new(take assumed: Assumptions, take land: Terrain) -> Study {
   }
 
   carved = layouts.carve_all(land, assumed.territory)
+
+  // These come first, since large cells may be why a range has no room for its cats.
+  for place, range in assumed.ranges {
+    if carved.any(layout => layout.have_excess_prey(place, assumed.territory)) {
+      warn(
+        "{range.name} may have too few territories, as they hold over a quarter more prey than they need: try smaller cells"
+      )
+    }
+  }
+
   for place, range in assumed.ranges {
     if not land.cells.any(ground => ground.place == place) {
       fail Problem { file: "ranges.asc", reason: "{range.name} has no cells outside corridors" }

@@ -3,13 +3,13 @@ import ./sketches { strip, strip_files }
 fn refusal(file: Str, text: Str) -> Text {
   var files = strip_files()
   files[file] = text
-  _ = load(name => copy files[name]) catch e { return "{e.file}: {e.reason}" }
+  _ = load(name => copy files[name], _ => {}) catch e { return "{e.file}: {e.reason}" }
   "accepted"
 }
 
 test "the layers are put together cell by cell" {
   files = strip_files()
-  expect load(name => copy files[name]).land.cells == [
+  expect load(name => copy files[name], _ => {}).land.cells == [
     Ground { habitat: 1.0, prey_per_km2: 2.0, barrier: 0.0, place: 0 },
     Ground { habitat: 1.0, prey_per_km2: 2.0, barrier: 0.0, place: 0 },
     Ground { habitat: 0.9, prey_per_km2: 0.0, barrier: 0.1, place: 2, corridor: 0 },

@@ -7,7 +7,7 @@ import ./terrain { Cell, Place, Terrain, solid }
 pub type TerritoryId = Size
 
 // The core is the cell that the territory was grown from.
-pub data Territory { core: Cell, range: Place }
+pub data Territory { core: Cell, range: Place, prey: F64 }
 
 pub data Territories { all: List<Territory>, by_cell: List<TerritoryId?> }
 
@@ -55,7 +55,7 @@ pub fn carve(take land: Terrain, needs: TerritoryNeeds) -> Territories {
       territories.by_cell[cell] = territories.all.size
     }
 
-    territories.all.push(Territory { core, range: land.cells[core].place })
+    territories.all.push(Territory { core, range: land.cells[core].place, prey: patch.prey })
   }
 
   territories
@@ -97,6 +97,13 @@ pub fn Territories.in_range(self, range: Place) -> List<TerritoryId> {
   }
 
   ids
+}
+
+// Whether a range's territories hold on average over a quarter more prey than they need. A cell is
+// never split, so that's a sign of cells that are too large.
+pub fn Territories.have_excess_prey(self, range: Place, needs: TerritoryNeeds) -> Bool {
+  ids = @in_range(range)
+  not is_at_least(1.25 * needs.prey * F64(ids.size), ids.sum(id => @all[id].prey))
 }
 
 // Distances are walked from core to core, round any solid barriers.

@@ -28,7 +28,8 @@ test "the richest ground goes first, and poor habitat not at all" {
   land.cells[4].prey_per_km2 = 4.0
   territories = carve(land, TerritoryNeeds { prey: 400.0 })
   expect territories.by_cell == [none, 1, 1, none, 0]
-  expect territories.all == [Territory { core: 4, range: 1 }, Territory { core: 1, range: 0 }]
+  expect territories.all
+    == [Territory { core: 4, range: 1, prey: 400.0 }, Territory { core: 1, range: 0, prey: 400.0 }]
   expect territories.in_range(0) == [1]
 }
 
@@ -122,6 +123,21 @@ test "ground that just meets every need has its territories, and none if it just
   expect carve(land, TerritoryNeeds { ..met, max_km2: met.max_km2 * 0.99999 }).all.is_empty()
   for edit ground in land.cells { ground.habitat = ground.habitat * 0.99999 }
   expect carve(land, met).all.is_empty()
+}
+
+test "exactly a quarter more prey than is needed is no excess, and a little more is" (
+  prey: Hundredths,
+  cells: CellCount,
+  is_32_bit: Bool,
+) {
+  metres = each(30, 250, 1000, 20_000)
+  var land = with_cell_metres(sketch(["A".repeat(cells)]), F64(metres))
+  for edit ground in land.cells { ground.prey_per_km2 = as_exported(prey, is_32_bit) }
+
+  quarter_over = TerritoryNeeds { prey: F64(4 * metres * metres * prey) / 5e8 }
+  expect not carve(land, quarter_over).have_excess_prey(0, quarter_over)
+  more = TerritoryNeeds { prey: quarter_over.prey * 0.99999 }
+  expect carve(land, more).have_excess_prey(0, more)
 }
 
 test "a reach that's just long enough finds a core, and one that's a metre shorter doesn't" {
