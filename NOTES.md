@@ -1,7 +1,9 @@
 # Notes
 
 ## Open questions
-None.
+- **Should the exact noise test go beyond 20 futures?** Above that the normal form applies, and just
+  above it, it can still be a little generous. If 21 futures differ by the same amount and 15 agree,
+  a lone corridor gets "loss harms", though chance does that about one time in 13.
 
 ## Rules that must always hold
 1. Every range's count reconciles exactly with its births, deaths, arrivals and departures.

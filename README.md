@@ -121,10 +121,10 @@ These are proved for every run that finishes. It isn't proved that none crashes.
   that is only tested.
 - No two females, and no two males, hold the same territory. That rests on a check each time a cat
   claims one, which would stop the run.
-- Futures take the eight layouts in turn, whatever the seed or the closure, and keep theirs from
-  season to season. A study is accepted only if every layout has room for its first adults. That a
-  mirrored or turned map has the same eight layouts, and the number of territories that's reported,
-  are only tested.
+- Futures are given the eight layouts in turn, whatever the seed or the closure, and keep theirs
+  from season to season. A study is accepted only if every layout has room for its first adults.
+  That cats settle by their future's layout, that a mirrored or turned map has the same eight, and
+  the number of territories that's reported are only tested.
 
 **Ties**
 - If the noise test, with its correction, doesn't separate two corridors' futures, the report gives
@@ -134,9 +134,9 @@ These are proved for every run that finishes. It isn't proved that none crashes.
   that at most 5% of the ways of signing their differences exceed, after the correction. Its normal
   form is only tested.
 - The ranking lists each corridor once, by the mean harm that its own closing adds, largest first.
-  It always ties two if one leads by harms that differ in five futures or fewer, or in none, and
-  begins a new rank wherever all those above are separated from all those below. That the report
-  keeps this order and adds no ties is only tested.
+  A corridor that does as much harm as another, or more, never outranks it if they differ in five
+  futures or fewer. A new rank begins wherever all those above are separated from all those below.
+  That the report keeps this order and adds no ties is only tested.
 
 **Barriers**
 - No walk leads out of an area that solid barriers, the closed corridor and the map's edges wall in,
