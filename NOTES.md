@@ -35,10 +35,10 @@
   mean other ground in another future.
 - A territory's prey, habitat or area, or a mate's distance, meets its limit if it's within a
   millionth of it.
-- So does the quarter of excess prey that a range may have without a warning. A range with no
-  territories gets no warning.
-- Warnings of large cells are printed even if the study is then refused for starting too many cats,
-  since they may be the reason.
+- A range whose territories hold a quarter more prey than they need, to within a millionth, gets no
+  warning of large cells. Nor does one with no territories.
+- Those warnings are printed even if the study is then refused for starting too many cats, since
+  large cells may be the reason.
 - A partial barrier applies at each of its cells that a cat enters. It doesn't divide a territory.
 - Poor habitat doesn't shorten a mate's reach.
 - For walking, habitat below 0.01 counts as 0.01. The map's edge is a wall.
