@@ -1,20 +1,21 @@
 # Notes
 
 ## Open questions
-- **Should the exact noise test go beyond 20 futures?** Above that the normal form applies, and just
-  above it, it can still be a little generous. If 21 futures differ by the same amount and 15 agree,
-  a lone corridor gets "loss harms", though chance does that about one time in 13.
+None.
 
 ## Rules that must always hold
 1. Every range's count reconciles exactly with its births, deaths, arrivals and departures.
 2. A female breeds only when she holds a territory within reach of an adult male.
 3. Corridors whose effects can't be separated from trial noise are reported as tied, however few
-   futures differ.
+   futures differ. So are such plans, and neither beats the other.
 4. No two females, and no two males, ever hold the same territory.
-5. No cat walks or mates through a solid barrier or a closed corridor.
+5. No cat walks or mates through a solid barrier or any closed corridor.
 6. The same study and seed give the same report, and closing a corridor that no cat can reach
    changes nothing.
 7. Mirroring a map, or turning it by right angles, gives the same eight layouts, mirrored or turned.
+8. Every plan within the budget is listed exactly once, and none that exceeds it.
+9. For one study and seed, a future depends on which corridors are closed, but never on their order,
+   their costs or the command.
 
 ## Other rules that a user would notice
 - A season has births, then deaths, then cubs leaving, then walks. Older wanderers walk first.
@@ -42,8 +43,14 @@
 - A partial barrier applies at each of its cells that a cat enters. It doesn't divide a territory.
 - Poor habitat doesn't shorten a mate's reach.
 - For walking, habitat below 0.01 counts as 0.01. The map's edge is a wall.
-- Two corridors whose harms are both within noise are always tied.
+- Two corridors whose harms are both within noise are always tied. So are two plans whose savings
+  are, and neither beats the other.
 - A study's file can't be a link to one outside its folder.
-- Only one corridor can be closed at a time. An option that's given twice is refused.
+- `--close` may be given several times, but not twice for one corridor. Any other option that's
+  given twice is refused.
 - The changes to single ranges are tested for noise as a family of their own, apart from the
   ranking. So a range can change clearly while the corridor's whole harm is within noise.
+- A corridor that costs 0 is still a choice: plans are listed both with it and without it.
+- A safe corridor is in no plan, and its cost is never counted.
+- Too many plans are refused as soon as study.json is read, so before any warning or mistake in the
+  grids is reported.
