@@ -16,10 +16,12 @@ const cell_count = 24
 fn random_map(seed: u16) -> Text {
   var rng = random.new(seed), marks = "AA"
   for _ in 4..cell_count {
-    at = rng.below(12)
-    marks.add("AABBab..##:0"[at..at + 1])
+    at = rng.below(13)
+    marks.add("AABBab..##:01"[at..at + 1])
   }
 
+  // A sketch's corridors are numbered from 0.
+  if not marks.has('0') { marks = marks.replace("1", "0") }
   "{marks}BB"
 }
 
@@ -208,16 +210,20 @@ fn check_outcome(reported: outcomes.Outcome, standings: [Standing], seasons: [Ac
   expect reported.resettlements == turns[1..].count(turn => turn == :breeding)
 }
 
-test "every season of a future keeps the rules" (seed: u16, wants_closure: Bool) {
+test "every season of a future keeps the rules" (seed: u16, closes_0: Bool, closes_1: Bool) {
   marks = random_map(seed)
   movement = each(Movement {}, random_movement(seed))
   study = study_of(marks, movement)
-  is_closed = wants_closure and marks.has('0')
-  world = World.new(study, if is_closed { 0 } else { none })
+  var closed = List<Size>()
+  if closes_1 and marks.has('1') { closed.push(1) }
+  if closes_0 and marks.has('0') { closed.push(0) }
+  world = World.new(study, closed)
   number = 1 + Int(seed) % 8
   var audit = Audit {
     marks,
-    km: distances(marks.bytes.map(mark => mark == '#' or (is_closed and mark == '0'))),
+    km: distances(marks.bytes.map(mark => {
+      mark == '#' or (closes_0 and mark == '0') or (closes_1 and mark == '1')
+    })),
     cores: study.layouts[number - 1].all.map(territory => territory.core),
     movement,
   }

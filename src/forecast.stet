@@ -49,9 +49,9 @@ spec fn futures_separate(study: Study, plan: Plan, one_name: Str, other_name: St
       corridors[one].name == one_name
         and corridors[other].name == other_name
         and ranking.can_separate(
-          harms(run_trials(study, one, plan), plan),
-          harms(run_trials(study, other, plan), plan),
-          harms(run_trials(study, none, plan), plan),
+          harms(run_trials(study, [one], plan), plan),
+          harms(run_trials(study, [other], plan), plan),
+          harms(run_trials(study, [], plan), plan),
           corridors.size,
         )
     }
@@ -79,8 +79,8 @@ pub fn run(study: Study, plan: Plan) -> Forecast uses nothing {
   }
 
   corridors = study.assumptions.corridors
-  open = run_trials(study, none, plan)
-  closed = List.filled_by(corridors.size, corridor => run_trials(study, corridor, plan))
+  open = run_trials(study, [], plan)
+  closed = List.filled_by(corridors.size, corridor => run_trials(study, [corridor], plan))
   ranked = ranking.rank(harms(open, plan), closed.map(trials => harms(trials, plan)))
 
   // This step carries the ranking's ties from the corridors' positions over to their names.
@@ -118,7 +118,7 @@ pub fn run(study: Study, plan: Plan) -> Forecast uses nothing {
 // One range in every future.
 type RangeTrials { name: Text, summary: RangeSummary, pairless_seasons: List<Int> }
 
-fn run_trials(study: Study, closed: Size?, plan: Plan) -> List<RangeTrials> {
+fn run_trials(study: Study, closed: [Size], plan: Plan) -> List<RangeTrials> {
   claim result.size == study.assumptions.ranges.size
   claim every range in result { range.summary.account.reconciles() }
 

@@ -126,7 +126,7 @@ test "a summary tells how many futures from how many times" {
 
 // What follows works out a forecast the plain way, from the outcomes of its futures.
 
-fn plain_futures(study: Study, closed: Size?, plan: Plan) -> List<List<Outcome>> {
+fn plain_futures(study: Study, closed: [Size], plan: Plan) -> List<List<Outcome>> {
   world = World.new(study, closed)
   List.filled_by(plan.futures, at => outcomes.play(world, plan.seed, at + 1, plan.years * 4))
 }
@@ -180,7 +180,7 @@ fn check_every_figure(plan: Plan) {
   (map, for_ranking, for_ranges) = each(("BB0AAAA1C", three, six), ("BB0AAAA1C2", six, nine))
   study = sketched_study([map], [(3, 2), (0, 1), (1, 1)], steady_rates(4.0, 0.8))
   found = run(study, plan)
-  open = plain_futures(study, none, plan)
+  open = plain_futures(study, [], plan)
   expect found.ranges.map(range => "{range.name} {range.territories}") == ["A 4", "B 2", "C 1"]
   for at, range in found.ranges {
     check_summary(range.summary, open.map(by_range => by_range[at]))
@@ -189,7 +189,8 @@ fn check_every_figure(plan: Plan) {
   names = study.assumptions.corridors.map(corridor => "{corridor.name}")
   expect found.closures.map(closure => closure.corridor).sorted() == names
   for closure in found.closures {
-    closed = plain_futures(study, names.find(closure.corridor), plan)
+    corridor = names.find(closure.corridor) else panic("the names were just compared")
+    closed = plain_futures(study, [corridor], plan)
     all = [0, 1, 2]
     check_difference(
       closure.extra_pairless_years,

@@ -11,24 +11,24 @@ import ./terrain { Cell }
 import ./territories { Reach, TerritoryId }
 import ./walking { Footing, Gait }
 
-// A study with all its corridors open, or with one of them closed.
+// A study with any number of its corridors closed.
 pub type World {
   pub readonly study: read Study,
   footing: Footing,
   pub readonly reach: List<Reach>,  // By layout.
 }
 
-pub fn World.new(study: Study, closed: Size?) -> World {
-  // Cats walk on the study's own map, with every cell of the closed corridor walled off and no
+pub fn World.new(study: Study, closed: [Size]) -> World {
+  // Cats walk on the study's own map, with every cell of the closed corridors walled off and no
   // other.
   claim result.footing.land.extent.columns == study.land.extent.columns
   claim result.footing.land.cells.size == study.land.cells.size
   claim every cell, ground in study.land.cells {
-    is_closed = closed is not none and ground.corridor == closed
+    is_closed = ground.corridor is some(corridor) and closed.has(corridor)
     result.footing.land.is_passable(cell) == (study.land.is_passable(cell) and not is_closed)
   }
 
-  land = if closed is some(corridor) { study.land.closing(corridor) } else { study.land }
+  land = study.land.closing(closed)
   reach_km = study.assumptions.movement.mate_reach_km
   reach = parallel.map(study.layouts, layout => layout.reach(land, reach_km))
   World { study, footing: Footing.new(land), reach }
@@ -61,7 +61,7 @@ pub type Future {
   pub readonly events: List<Event> = [],
 }
 
-// The same seed and number give the same rates and first cats, whichever corridor is closed.
+// The same seed and number give the same rates and first cats, whichever corridors are closed.
 pub fn Future.new(world: World, seed: Int, number: Int) -> Future {
   // Futures take the eight layouts in turn, whatever the seed and whatever is closed.
   claim if number >= 1 { result.layout == (number - 1) % 8 }

@@ -3,7 +3,7 @@ import ./sketches { exactly, sketched_study, steady_rates }
 
 // Returns the season of each event that `is_wanted` accepts.
 fn times(study: Study, seasons: Int, is_wanted: fn(Happening) -> Bool) -> List<Time> {
-  world = World.new(study, none)
+  world = World.new(study, [])
   var future = Future.new(world, 1, 1), found = List<Time>()
   for now in 0..seasons {
     future.pass_season(world)
@@ -68,7 +68,7 @@ test "a cat that survives all else dies of old age" {
 
 // Returns the events of the last of these seasons.
 fn last_events(study: Study, seasons: Int, number: Int = 1) -> List<Event> {
-  world = World.new(study, none)
+  world = World.new(study, [])
   var future = Future.new(world, 1, number)
   for _ in 0..seasons { future.pass_season(world) }
   future.events
@@ -132,7 +132,7 @@ test "each future draws its own rates, and each rate apart from the others" {
     resident_survival: any_chance,
   })
 
-  world = World.new(study, none)
+  world = World.new(study, [])
   var mixes = Map<List<Bool>, Int>()
   for number in 1..=3200 {
     rates = Future.new(world, 1, number).rates
@@ -156,8 +156,8 @@ test "a future starts the same whatever is closed, and unlike any other seed's o
   var birth_rates = Set<u64>()
   for seed in 1..=5 {
     for number in 1..=5 {
-      open = Future.new(World.new(study, none), seed, number)
-      expect open == Future.new(World.new(study, 0), seed, number)
+      open = Future.new(World.new(study, []), seed, number)
+      expect open == Future.new(World.new(study, [0]), seed, number)
       birth_rates.add(open.rates.birth.bits())
     }
   }

@@ -8,7 +8,7 @@ import ./study { Study }
 import ./terrain { Place }
 
 // Picks out one of the futures that a forecast with this seed runs.
-pub data Choice { seed: Int, number: Count, years: Count, closed: Size? }
+pub data Choice { seed: Int, number: Count, years: Count, closed: List<Size> }
 
 // Writes a CSV row for each place in each season.
 pub fn ledger<E>(study: Study, choice: Choice, write: fn(Str) fails E) {

@@ -25,8 +25,10 @@ data OneFuture {
   future: Count = 1,  // which of rank's futures to play
   years: Count = 50,  // how long it lasts
   seed: Int = 1,      // the seed that rank was given
-  close: Text?,       // the name of a corridor to close
+  close: Names,       // the name of a corridor to close
 }
+
+type Names = List<Text> where Set.of(it).size == it.size, "names the same corridor twice"
 
 Command is cli.Cli
 
@@ -51,20 +53,14 @@ fn rank(loaded: Study, options: Rank) {
 }
 
 fn choose(loaded: Study, options: OneFuture) -> Choice {
-  var choice = Choice {
-    seed: options.seed,
-    number: options.future,
-    years: options.years,
-    closed: none,
-  }
-
-  if options.close is some(name) {
+  var closed = List<Size>()
+  for name in options.close {
     position = loaded.assumptions.corridors.find_where(corridor => corridor.name == name)
       else fail NoSuchCorridor { name }
-    choice.closed = position
+    closed.push(position)
   }
 
-  choice
+  Choice { seed: options.seed, number: options.future, years: options.years, closed }
 }
 
 fn run(command: Command) {

@@ -1,7 +1,9 @@
 // These tests run the real main on a simulated machine.
 import server/scenarios { CommandResult, run_command, write_file }
-import ./assumptions { Assumptions, Corridor, Range }
-import ./sketches { childless, strip, strip_files }
+import ./assumptions { Assumptions, Corridor, Movement, Range, UncertainRates }
+import ./grid { Extent }
+import ./sketches { childless, sketch, steady_rates, strip, strip_files }
+import ./terrain { Ground, Terrain }
 
 // The folder "strip" holds a study in which a pass leads from West to an empty East.
 fn with_study(scene: fn()) {
@@ -104,6 +106,8 @@ test "an unknown corridor or cat is refused" with scenarios {
       stderr: warning("East") + "leopards: no corridor is named Ford\n",
     }
 
+    expect run_command("ledger strip --close Ford --close Pass")
+      == run_command("ledger strip --close Ford")
     expect run_command("follow strip 15 --years 1") == CommandResult {
       exit_code: 2,
       stderr: warning("East") + "leopards: this future has no cat 15\n",
@@ -111,10 +115,17 @@ test "an unknown corridor or cat is refused" with scenarios {
   })
 }
 
-test "closing two corridors is refused, and doesn't quietly close just the last" with scenarios {
+test "a corridor that's named twice is refused, and so is any other repeated option"
+    with scenarios {
+  command = each("ledger", "follow")
   with_study(() => {
-    expect run_command("ledger strip --close Ford --close Pass")
-      == CommandResult { exit_code: 2, stderr: "leopards: --close was given twice (see --help)\n" }
+    expect run_command("{command} strip --close Pass --close Ford --close Pass") == CommandResult {
+      exit_code: 2,
+      stderr: "leopards: --close: names the same corridor twice (see --help)\n",
+    }
+
+    expect run_command("{command} strip --years 1 --years 2")
+      == CommandResult { exit_code: 2, stderr: "leopards: --years was given twice (see --help)\n" }
   })
 }
 
@@ -136,13 +147,17 @@ fn write_study(
   write_file("study/ranges.asc", header + range_ids.replace("/", "\n"))
   write_file("study/corridors.asc", header + corridor_ids.replace("/", "\n"))
   write_file("study/study.json", json.encode(Assumptions {
-    ranges: List.filled_by(ranges.size, at => {
-      (name, females, males) = ranges[at]
-      Range { id: at + 1, name, females, males }
-    }),
+    ranges: numbered(ranges),
     corridors: List.filled_by(corridors.size, at => Corridor { id: at + 1, name: corridors[at] }),
     rates: childless,
   }))
+}
+
+fn numbered(ranges: [(Str, Int, Int)]) -> List<Range> {
+  List.filled_by(ranges.size, at => {
+    (name, females, males) = ranges[at]
+    Range { id: at + 1, name, females, males }
+  })
 }
 
 // The male's territory has two cells, and only the nearer female is within reach of its core.
@@ -264,5 +279,89 @@ test "each range gets its warning, even if the study is then refused" with scena
         + warning("Lone Peak")
         + "leopards: study.json: Ала-Тоо starts with too many cats: its territories hold 1 of each sex\n",
     }
+  })
+}
+
+// Writes the folder "study", with a sketch's map.
+fn write_sketch(
+  rows: [Str],
+  ranges: [(Str, Int, Int)],
+  corridors: [Corridor],
+  mate_reach_km: F64,
+  rates: UncertainRates = childless,
+) {
+  land = sketch(rows)
+  write_layer("habitat", land, ground => ground.habitat)
+  write_layer("prey", land, ground => ground.prey_per_km2)
+  write_layer("barriers", land, ground => ground.barrier)
+  write_layer("ranges", land, ground => F64((ground.place + 1) % (land.range_count + 1)))
+  write_layer("corridors", land, ground => F64(ground.corridor.map(at => at + 1) else 0))
+  write_file("study/study.json", json.encode(Assumptions {
+    ranges: numbered(ranges),
+    corridors,
+    rates,
+    movement: Movement { mate_reach_km },
+  }))
+}
+
+fn write_layer(name: Str, land: Terrain, value_of: fn(Ground) -> F64) {
+  Extent { columns, rows, .. } = land.extent
+  header = "ncols {columns}\nnrows {rows}\nxllcorner 0\nyllcorner 0\ncellsize 10000\n"
+  write_file("study/{name}.asc", header + land.cells.map(ground => "{value_of(ground)}").join(" "))
+}
+
+const high_pass = Corridor { id: 1, name: "High Pass" }
+const low_pass = Corridor { id: 2, name: "Low Pass" }
+const lone_gap = Corridor { id: 3, name: "Lone Gap" }
+
+// Crag's female reaches the only male by either of two passes, and Spur's by one gap.
+fn write_twin_passes(
+  corridors: [Corridor] = [high_pass, low_pass, lone_gap],
+  rates: UncertainRates = childless,
+) {
+  ranges: List<(Str, Int, Int)> = [("Crag", 1, 0), ("Massif", 0, 1), ("Spur", 1, 0)]
+  write_sketch([".0.##", "A#B2C", ".1.##"], ranges, corridors, 30.0, rates)
+}
+
+test "ledger closes every corridor that's named, in either order" with scenarios {
+  (one, other) = each(("Low Pass", "High Pass"), ("High Pass", "Low Pass"))
+  with_study(() => {
+    write_twin_passes(rates: steady_rates(1.0, 1.0))
+    expect run_command("ledger study --years 1 --close \"{one}\"").stdout
+      .contains("\n1,spring,Crag,1,1,0,0,0,2\n")
+    expect run_command("ledger study --years 1 --close \"{one}\" --close \"{other}\"")
+      == CommandResult {
+        stdout: """
+          year,season,range,start,births,deaths,arrivals,departures,end
+          1,spring,Crag,1,0,0,0,0,1
+          1,spring,Massif,1,0,0,0,0,1
+          1,spring,Spur,1,1,0,0,0,2
+          1,spring,between ranges,0,0,0,0,0,0
+          1,summer,Crag,1,0,0,0,0,1
+          1,summer,Massif,1,0,0,0,0,1
+          1,summer,Spur,2,0,0,0,0,2
+          1,summer,between ranges,0,0,0,0,0,0
+          1,autumn,Crag,1,0,0,0,0,1
+          1,autumn,Massif,1,0,0,0,0,1
+          1,autumn,Spur,2,0,0,0,0,2
+          1,autumn,between ranges,0,0,0,0,0,0
+          1,winter,Crag,1,0,0,0,0,1
+          1,winter,Massif,1,0,0,0,0,1
+          1,winter,Spur,2,0,0,0,0,2
+          1,winter,between ranges,0,0,0,0,0,0
+
+          """,
+      }
+  })
+}
+
+test "so does follow" with scenarios {
+  with_study(() => {
+    write_twin_passes(rates: steady_rates(1.0, 1.0))
+    births = [`--close "Low Pass"`, `--close "Low Pass" --close "High Pass"`].map(options => {
+      run_command("follow study --years 1 {options}").stdout.count("is born")
+    })
+
+    expect births == [2, 1]
   })
 }

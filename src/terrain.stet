@@ -99,11 +99,11 @@ pub fn Terrain.step(self, from: Cell, heading: Heading) -> Step? {
   if barrier < solid { Step { to, barrier } } else { none }
 }
 
-// Returns this terrain with a solid barrier on every cell of the corridor.
-pub fn Terrain.closing(self, corridor: Size) -> Terrain {
+// Returns this terrain with a solid barrier on every cell of these corridors.
+pub fn Terrain.closing(self, corridors: [Size]) -> Terrain {
   claim result.cells.size == @cells.size
   claim every cell, ground in @cells {
-    if ground.corridor == corridor {
+    if ground.corridor is some(corridor) and corridors.has(corridor) {
       result.cells[cell].barrier == solid
     } else {
       identical(result.cells[cell], ground)
@@ -111,7 +111,8 @@ pub fn Terrain.closing(self, corridor: Size) -> Terrain {
   }
 
   cells = @cells.map(ground => {
-    if ground.corridor == corridor { Ground { ..ground, barrier: solid } } else { ground }
+    is_closed = ground.corridor is some(corridor) and corridors.has(corridor)
+    if is_closed { Ground { ..ground, barrier: solid } } else { ground }
   })
 
   Terrain { extent: @extent, cells, range_count: @range_count }

@@ -19,7 +19,13 @@ test "a slanting fence has no gaps at its corners" {
 }
 
 test "closing a corridor blocks it, and no other" {
-  expect sketch(["0.1"]).closing(0).neighbours(1) == [2]
+  expect sketch(["0.1"]).closing([0]).neighbours(1) == [2]
+}
+
+test "corridors that are closed together leave no gap where their corners meet" {
+  land = sketch([".0", "1."])
+  expect land.closing([each(0, 1)]).neighbours(0).has(3)
+  expect land.closing(each([0, 1], [1, 0])).neighbours(0).is_empty()
 }
 
 test "spreading measures the way round a barrier" {

@@ -41,7 +41,7 @@ test "reach is measured on foot, and ends at a closed corridor" {
   open = sketch(["A#B", ".0."])
   expect territories.reach(open, 28.0) == [[0], [1]]
   expect territories.reach(open, 29.0) == [[0, 1], [1, 0]]
-  expect territories.reach(open.closing(0), 1000.0) == [[0], [1]]
+  expect territories.reach(open.closing([0]), 1000.0) == [[0], [1]]
 }
 
 test "reach runs from core to core, and not to a territory's edge" {

@@ -44,7 +44,7 @@ test "a rare cat strikes out across land with no habitat at all" {
 test "cats find the gap in a slanting wall, unless it's closed" {
   land = sketch(["AAA#", "AA0B", "A#BB", "#BBB"])
   expect successes(land, 0, 300.0, cell => land.cells[cell].place == 1) > 500
-  expect successes(land.closing(0), 0, 300.0, cell => land.cells[cell].place != 0) == 0
+  expect successes(land.closing([0]), 0, 300.0, cell => land.cells[cell].place != 0) == 0
 }
 
 // Returns where each of 4,000 walks from `start` ends.
