@@ -24,7 +24,12 @@ pub const largest_litter = 5
 
 // `females` and `males` count the adults who hold territories when a future begins.
 pub data Range { id: Code, name: Name, females: Size, males: Size }
-pub data Corridor { id: Code, name: Name }
+
+// A corridor's cost, or a budget, in whatever unit the researchers choose.
+pub type Cost = Int where 0 <= it <= 1_000_000_000
+
+// A safe corridor stays open without being paid for.
+pub data Corridor { id: Code, name: Name, cost: Cost = 1, safe: Bool = false }
 
 // A number that's only known to lie between two bounds.
 pub data Uncertain { low: F64, high: F64 } where low <= high, "low can't be above high"

@@ -47,6 +47,25 @@ test "a mistake is refused with its place" {
     == `"movement": line 14: mate_reach isn't allowed here. Did you mean mate_reach_km?`
 }
 
+test "a corridor costs 1 and isn't safe, unless it says otherwise" {
+  (cost, safe) = each((0, true), (1_000_000_000, false))
+  expect parse(sample.replace(`"Ford"`, `"Ford", "cost": ` + "{cost}, \"safe\": {safe}")).corridors
+    == [
+      Corridor { id: 7, name: "Pass", cost: 1, safe: false },
+      Corridor { id: 8, name: "Ford", cost, safe },
+    ]
+}
+
+test "any other cost is refused by its key" {
+  cost = each("-1", "1000000001", "99999999999999999999", "1.5", `"2"`, "true", "null", "[1]")
+  expect refusal(`"Ford"`, `"Ford", "cost": ` + cost).starts_with(`"corridors[1].cost": `)
+}
+
+test "safe is true or false, and nothing else" {
+  safe = each("0", "1", `"true"`, "null", "[]")
+  expect refusal(`"Ford"`, `"Ford", "safe": ` + safe).starts_with(`"corridors[1].safe": `)
+}
+
 test "ids and names can't repeat" {
   expect refusal(`"id": 2`, `"id": 1`) == "two ranges have the id 1"
   expect refusal("East", "Ала-Тоо") == "two ranges have the name Ала-Тоо"

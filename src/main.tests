@@ -365,3 +365,36 @@ test "so does follow" with scenarios {
     expect births == [2, 1]
   })
 }
+
+test "costs and safety change no report of rank, ledger or follow" with scenarios {
+  command = each(
+    "rank study --futures 8",
+    "rank study --futures 8 --json",
+    `ledger study --close "Lone Gap"`,
+    `follow study --close "Lone Gap"`,
+  )
+  with_study(() => {
+    rates = steady_rates(2.0, 0.9)
+    write_twin_passes(rates: rates)
+    plain = run_command("{command} --years 5")
+    expect plain.exit_code == 0
+
+    write_twin_passes(
+      [Corridor { ..high_pass, cost: 0 }, low_pass, Corridor { ..lone_gap, cost: 70, safe: true }],
+      rates,
+    )
+    expect run_command("{command} --years 5") == plain
+  })
+}
+
+test "every command refuses a wrong cost or safety, by its key" with scenarios {
+  command = each("rank strip", "ledger strip", "follow strip")
+  (key, value) = each(("cost", "-1"), ("safe", "1"))
+  with_study(() => {
+    wrong = strip_files()["study.json"].replace(`"Pass"`, "\"Pass\", \"{key}\": {value}")
+    write_file("strip/study.json", wrong)
+    refused = run_command(command)
+    expect refused.exit_code == 1 and refused.stdout == ""
+    expect refused.stderr.starts_with("leopards: study.json: \"corridors[0].{key}\": ")
+  })
+}
