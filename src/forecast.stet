@@ -12,7 +12,7 @@ import ./study { Study, fewest_territories }
 // The bound only keeps the arithmetic in range. No run that long would finish.
 pub type Count = Int where 1 <= it <= 1_000_000_000
 
-pub data Plan { futures: Count, years: Count, seed: Int }
+pub data Settings { futures: Count, years: Count, seed: Int }
 
 // The counts and the account are totals over all futures.
 pub data RangeSummary {
@@ -38,10 +38,12 @@ pub data Closure {
 }
 
 // The closures are in the order of their ranks.
-pub data Forecast is Json { plan: Plan, ranges: List<OpenRange>, closures: List<Closure> }
+pub data Forecast { settings: Settings, ranges: List<OpenRange>, closures: List<Closure> }
+
+Forecast is Json { settings as "plan" }
 
 // Whether the futures with one of the named corridors closed can be told from those with the other.
-spec fn futures_separate(study: Study, plan: Plan, one_name: Str, other_name: Str) -> Bool {
+spec fn futures_separate(study: Study, settings: Settings, one_name: Str, other_name: Str) -> Bool {
   opaque
   corridors = study.assumptions.corridors
   any one in 0..corridors.size {
@@ -49,17 +51,17 @@ spec fn futures_separate(study: Study, plan: Plan, one_name: Str, other_name: St
       corridors[one].name == one_name
         and corridors[other].name == other_name
         and ranking.can_separate(
-          harms(run_trials(study, [one], plan), plan),
-          harms(run_trials(study, [other], plan), plan),
-          harms(run_trials(study, [], plan), plan),
+          harms(run_trials(study, [one], settings), settings),
+          harms(run_trials(study, [other], settings), settings),
+          harms(run_trials(study, [], settings), settings),
           corridors.size,
         )
     }
   }
 }
 
-// It may use no clock or outside randomness, so the study and the plan alone decide the result.
-pub fn run(study: Study, plan: Plan) -> Forecast uses nothing {
+// It may use no clock or outside randomness, so the study and the settings alone decide the result.
+pub fn run(study: Study, settings: Settings) -> Forecast uses nothing {
   // Every range's totals reconcile, with all corridors open and with each one closed.
   claim result.ranges.size == study.assumptions.ranges.size
   claim every range in result.ranges { range.summary.account.reconciles() }
@@ -74,14 +76,14 @@ pub fn run(study: Study, plan: Plan) -> Forecast uses nothing {
     every above in 0..below {
       upper = result.closures[above]
       (upper.rank == lower.rank and upper.is_tied and lower.is_tied)
-        or futures_separate(study, plan, upper.corridor, lower.corridor)
+        or futures_separate(study, settings, upper.corridor, lower.corridor)
     }
   }
 
   corridors = study.assumptions.corridors
-  open = run_trials(study, [], plan)
-  closed = List.filled_by(corridors.size, corridor => run_trials(study, [corridor], plan))
-  ranked = ranking.rank(harms(open, plan), closed.map(trials => harms(trials, plan)))
+  open = run_trials(study, [], settings)
+  closed = List.filled_by(corridors.size, corridor => run_trials(study, [corridor], settings))
+  ranked = ranking.rank(harms(open, settings), closed.map(trials => harms(trials, settings)))
 
   // This step carries the ranking's ties from the corridors' positions over to their names.
   prove every below, lower in ranked {
@@ -90,7 +92,7 @@ pub fn run(study: Study, plan: Plan) -> Forecast uses nothing {
       upper.rank == lower.rank
         or futures_separate(
           study,
-          plan,
+          settings,
           corridors[upper.corridor].name,
           corridors[lower.corridor].name,
         )
@@ -112,19 +114,19 @@ pub fn run(study: Study, plan: Plan) -> Forecast uses nothing {
     ranges: changes(open, closed[entry.corridor], corridors.size),
   })
 
-  Forecast { plan, ranges, closures }
+  Forecast { settings, ranges, closures }
 }
 
 // One range in every future.
 type RangeTrials { name: Text, summary: RangeSummary, pairless_seasons: List<Int> }
 
-fn run_trials(study: Study, closed: [Size], plan: Plan) -> List<RangeTrials> {
+fn run_trials(study: Study, closed: [Size], settings: Settings) -> List<RangeTrials> {
   claim result.size == study.assumptions.ranges.size
   claim every range in result { range.summary.account.reconciles() }
 
   world = World.new(study, closed)
-  futures = parallel.filled_by(plan.futures, at => {
-    outcomes.play(world, plan.seed, at + 1, plan.years * seasons_per_year)
+  futures = parallel.filled_by(settings.futures, at => {
+    outcomes.play(world, settings.seed, at + 1, settings.years * seasons_per_year)
   })
 
   List.filled_by(study.assumptions.ranges.size, range => {
@@ -158,8 +160,8 @@ fn summarize(futures: [Outcome]) -> RangeSummary {
 
 // A future's harm is the time that its ranges spend without a breeding pair. Each range counts the
 // same whatever its size, so the small ones, which lose their pairs, decide the ranking.
-fn harms(ranges: [RangeTrials], plan: Plan) -> List<Int> {
-  List.filled_by(plan.futures, at => ranges.sum(range => range.pairless_seasons[at]))
+fn harms(ranges: [RangeTrials], settings: Settings) -> List<Int> {
+  List.filled_by(settings.futures, at => ranges.sum(range => range.pairless_seasons[at]))
 }
 
 fn changes(open: [RangeTrials], closed: [RangeTrials], corridor_count: Int) -> List<ChangedRange> {

@@ -3,7 +3,7 @@ import ./assumptions { Movement, TerritoryNeeds }
 import ./sketches { childless, moved, sketch, sketched_study, steady_rates, study_on }
 import ./sign_flips { plain_exact_noise }
 
-const short = Plan { futures: 20, years: 5, seed: 1 }
+const short = Settings { futures: 20, years: 5, seed: 1 }
 
 test "the only way to an empty range ranks first, and passes that no cat can reach tie at zero" {
   study = sketched_study(["0#AAA1B#2"], [(3, 3), (0, 0)], steady_rates(5.0, 1.0))
@@ -24,14 +24,14 @@ test "a small range's pass outranks a large range's" {
     [(10, 10), (10, 10), (2, 2)],
     steady_rates(2.5, 0.85),
   )
-  closures = run(study, Plan { futures: 40, years: 30, seed: 1 }).closures
+  closures = run(study, Settings { futures: 40, years: 30, seed: 1 }).closures
   expect closures[0].corridor == "Pass 1" and not closures[0].is_tied
 }
 
 // A's female has a mate just while Pass 0 is open, so closing it costs a year in every future.
 fn lone_pair(row: Str, futures: Count) -> List<Closure> {
   study = sketched_study([row], [(1, 0), (0, 1)], childless)
-  run(study, Plan { futures, years: 1, seed: 1 }).closures
+  run(study, Settings { futures, years: 1, seed: 1 }).closures
 }
 
 test "four futures that agree are within noise, and twenty are clear of it" {
@@ -86,7 +86,7 @@ fn mirrored_study(edit rng: random.Rng, right_angles: Int) -> Study {
 test "passes that mirror each other do the same harm, whichever way the map faces" (seed: Int) {
   var rng = random.new(seed)
   study = mirrored_study(edit rng, each(0..4))
-  closures = run(study, Plan { futures: 16, years: 1, seed }).closures
+  closures = run(study, Settings { futures: 16, years: 1, seed }).closures
   expect closures[0].extra_pairless_years == closures[1].extra_pairless_years
   expect closures.all(closure => closure.rank == 1 and closure.is_tied)
 }
@@ -94,7 +94,7 @@ test "passes that mirror each other do the same harm, whichever way the map face
 test "the seed alone decides the forecast" {
   study = sketched_study(["AA0B"], [(2, 2), (1, 1)], steady_rates(2.0, 0.8))
   expect run(study, short) == run(study, short)
-  expect run(study, short).ranges != run(study, Plan { ..short, seed: 2 }).ranges
+  expect run(study, short).ranges != run(study, Settings { ..short, seed: 2 }).ranges
 }
 
 test "a summary tells how many futures from how many times" {
@@ -126,9 +126,12 @@ test "a summary tells how many futures from how many times" {
 
 // What follows works out a forecast the plain way, from the outcomes of its futures.
 
-fn plain_futures(study: Study, closed: [Size], plan: Plan) -> List<List<Outcome>> {
+fn plain_futures(study: Study, closed: [Size], settings: Settings) -> List<List<Outcome>> {
   world = World.new(study, closed)
-  List.filled_by(plan.futures, at => outcomes.play(world, plan.seed, at + 1, plan.years * 4))
+  List.filled_by(
+    settings.futures,
+    at => outcomes.play(world, settings.seed, at + 1, settings.years * 4),
+  )
 }
 
 fn pairless_years(futures: [List<Outcome>], ranges: [Int]) -> List<F64> {
@@ -173,14 +176,14 @@ fn check_summary(reported: RangeSummary, futures: [Outcome]) {
   }
 }
 
-fn check_every_figure(plan: Plan) {
+fn check_every_figure(settings: Settings) {
   three = Correction { comparisons: 3, deviations: 2.39397980 }
   six = Correction { comparisons: 6, deviations: 2.63825727 }
   nine = Correction { comparisons: 9, deviations: 2.77292129 }
   (map, for_ranking, for_ranges) = each(("BB0AAAA1C", three, six), ("BB0AAAA1C2", six, nine))
   study = sketched_study([map], [(3, 2), (0, 1), (1, 1)], steady_rates(4.0, 0.8))
-  found = run(study, plan)
-  open = plain_futures(study, [], plan)
+  found = run(study, settings)
+  open = plain_futures(study, [], settings)
   expect found.ranges.map(range => "{range.name} {range.territories}") == ["A 4", "B 2", "C 1"]
   for at, range in found.ranges {
     check_summary(range.summary, open.map(by_range => by_range[at]))
@@ -190,7 +193,7 @@ fn check_every_figure(plan: Plan) {
   expect found.closures.map(closure => closure.corridor).sorted() == names
   for closure in found.closures {
     corridor = names.find(closure.corridor) else panic("the names were just compared")
-    closed = plain_futures(study, [corridor], plan)
+    closed = plain_futures(study, [corridor], settings)
     all = [0, 1, 2]
     check_difference(
       closure.extra_pairless_years,
@@ -212,9 +215,9 @@ fn check_every_figure(plan: Plan) {
 }
 
 test "every figure of a forecast matches a plain reckoning" (seed: Int) {
-  check_every_figure(Plan { futures: 16, years: 8, seed })
+  check_every_figure(Settings { futures: 16, years: 8, seed })
 }
 
 test "so it does when more than 20 futures differ" {
-  check_every_figure(Plan { futures: 200, years: 8, seed: 1 })
+  check_every_figure(Settings { futures: 200, years: 8, seed: 1 })
 }

@@ -2,7 +2,7 @@ import cli
 import io
 import json
 import system
-import ./forecast { Count, Plan }
+import ./forecast { Count, Settings }
 import ./history { Choice }
 import ./report
 import ./study { Study }
@@ -42,7 +42,7 @@ fn read_study(folder: cli.File) -> Study {
 }
 
 fn rank(loaded: Study, options: Rank) {
-  found = forecast.run(loaded, Plan {
+  found = forecast.run(loaded, Settings {
     futures: options.futures,
     years: options.years,
     seed: options.seed,

@@ -37,6 +37,7 @@ test "rank gives the same figures as JSON" with scenarios {
     printed = run_command("rank strip --futures 16 --years 4 --seed 3 --json").stdout
     found = json.decode<forecast.Forecast>(printed)
     expect found.closures[0].extra_pairless_years.mean == 1.25
+    expect json.parse(printed).at("plan").at("seed").int() == 3
   })
 }
 

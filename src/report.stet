@@ -1,11 +1,11 @@
 // Lays out a forecast for people to read.
 import unicode { Align }
-import ./forecast { Closure, Forecast, Plan }
+import ./forecast { Closure, Forecast, Settings }
 import ./noise { Difference }
 
 pub fn text(found: Forecast) -> Text {
-  plan = found.plan
-  heading = "{plan.futures.with_noun("future", "futures")} of {plan.years.with_noun("year", "years")}, seed {plan.seed}\n"
+  settings = found.settings
+  heading = "{settings.futures.with_noun("future", "futures")} of {settings.years.with_noun("year", "years")}, seed {settings.seed}\n"
   var sections: List<Text> = [heading, ranges(found), accounts(found)]
   if found.closures.is_empty() {
     sections.push("The study has no corridors to rank.\n")
@@ -17,7 +17,7 @@ pub fn text(found: Forecast) -> Text {
 }
 
 fn ranges(found: Forecast) -> Text {
-  plan = found.plan
+  settings = found.settings
   var rows: List<List<Text>> = [
     [
       "Range", "Territories", "Empties", "Times", "Resettled", "Times", "Ends pairless",
@@ -30,11 +30,11 @@ fn ranges(found: Forecast) -> Text {
     rows.push([
       range.name,
       "{range.territories}",
-      share(summary.futures_emptied, plan),
-      (F64(summary.emptyings) / F64(plan.futures)).to_fixed(2),
-      share(summary.futures_resettled, plan),
-      (F64(summary.resettlements) / F64(plan.futures)).to_fixed(2),
-      share(summary.futures_ending_pairless, plan),
+      share(summary.futures_emptied, settings),
+      (F64(summary.emptyings) / F64(settings.futures)).to_fixed(2),
+      share(summary.futures_resettled, settings),
+      (F64(summary.resettlements) / F64(settings.futures)).to_fixed(2),
+      share(summary.futures_ending_pairless, settings),
       summary.mean_pairless_years.to_fixed(2),
     ])
   }
@@ -102,7 +102,7 @@ fn verdict(effect: Difference) -> Text {
 }
 
 fn changes(found: Forecast) -> Text {
-  plan = found.plan
+  settings = found.settings
   var rows: List<List<Text>> = [
     ["Closing", "Range", "Empties", "Resettled", "Ends pairless", "Pairless years"],
   ]
@@ -117,9 +117,9 @@ fn changes(found: Forecast) -> Text {
       rows.push([
         closure.corridor,
         range.name,
-        shift(open.futures_emptied, closed.futures_emptied, plan),
-        shift(open.futures_resettled, closed.futures_resettled, plan),
-        shift(open.futures_ending_pairless, closed.futures_ending_pairless, plan),
+        shift(open.futures_emptied, closed.futures_emptied, settings),
+        shift(open.futures_resettled, closed.futures_resettled, settings),
+        shift(open.futures_ending_pairless, closed.futures_ending_pairless, settings),
         signed(range.extra_pairless_years.mean),
       ])
     }
@@ -138,15 +138,15 @@ fn names_then_numbers(names: Size, numbers: Size) -> List<Align> {
 }
 
 // A rare event is never rounded to "never", nor a likely one to "always".
-fn share(futures: Int, plan: Plan) -> Text {
-  percent = 100.0 * F64(futures) / F64(plan.futures)
+fn share(futures: Int, settings: Settings) -> Text {
+  percent = 100.0 * F64(futures) / F64(settings.futures)
   if 0.0 < percent < 0.1 { return "<0.1%" }
   if 99.9 < percent < 100.0 { return ">99.9%" }
   "{percent.to_fixed(1)}%"
 }
 
-fn shift(open: Int, closed: Int, plan: Plan) -> Text {
-  "{share(open, plan)} → {share(closed, plan)}"
+fn shift(open: Int, closed: Int, settings: Settings) -> Text {
+  "{share(open, settings)} → {share(closed, settings)}"
 }
 
 fn signed(years: F64) -> Text {

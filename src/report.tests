@@ -35,7 +35,7 @@ fn closure(corridor: Str, rank: Int, mean: F64, clearly_worse_than: [Text]) -> C
 
 test "each figure is under its heading" {
   found = Forecast {
-    plan: Plan { futures: 100, years: 50, seed: 7 },
+    settings: Settings { futures: 100, years: 50, seed: 7 },
     ranges: [OpenRange { name: "Ала-Тоо", territories: 3, summary: when_open }],
     closures: [
       closure("High", 1, 6.0, ["Mid", "Low"]),
@@ -91,7 +91,7 @@ test "a tie for first place is shown, and each changed range is set beside its o
   })
 
   printed = text(Forecast {
-    plan: Plan { futures: 100, years: 50, seed: 7 },
+    settings: Settings { futures: 100, years: 50, seed: 7 },
     ranges: [
       OpenRange { name: "Calm", territories: 9, summary: when_closed },
       OpenRange { name: "Ала-Тоо", territories: 3, summary: when_open },
@@ -109,7 +109,7 @@ test "a tie for first place is shown, and each changed range is set beside its o
 }
 
 test "only never is 0%, and only always is 100%" {
-  plan = Plan { futures: 10_000, years: 1, seed: 1 }
-  expect [0, 1, 9999, 10_000].map(futures => share(futures, plan))
+  settings = Settings { futures: 10_000, years: 1, seed: 1 }
+  expect [0, 1, 9999, 10_000].map(futures => share(futures, settings))
     == ["0.0%", "<0.1%", ">99.9%", "100.0%"]
 }
