@@ -54,7 +54,7 @@ spec fn futures_separate(study: Study, settings: Settings, one_name: Str, other_
           harms(run_trials(study, [one], settings), settings),
           harms(run_trials(study, [other], settings), settings),
           harms(run_trials(study, [], settings), settings),
-          corridors.size,
+          corridors.size + 1,
         )
     }
   }
@@ -83,7 +83,11 @@ pub fn run(study: Study, settings: Settings) -> Forecast uses nothing {
   corridors = study.assumptions.corridors
   open = run_trials(study, [], settings)
   closed = List.filled_by(corridors.size, corridor => run_trials(study, [corridor], settings))
-  ranked = ranking.rank(harms(open, settings), closed.map(trials => harms(trials, settings)))
+  ranked = ranking.rank(
+    harms(open, settings),
+    closed.map(trials => harms(trials, settings)),
+    corridors.size + 1,
+  )
 
   // This step carries the ranking's ties from the corridors' positions over to their names.
   prove every below, lower in ranked {
@@ -93,8 +97,8 @@ pub fn run(study: Study, settings: Settings) -> Forecast uses nothing {
         or futures_separate(
           study,
           settings,
-          corridors[upper.corridor].name,
-          corridors[lower.corridor].name,
+          corridors[upper.choice].name,
+          corridors[lower.choice].name,
         )
     }
   }
@@ -106,12 +110,12 @@ pub fn run(study: Study, settings: Settings) -> Forecast uses nothing {
   })
 
   closures = ranked.map(entry => Closure {
-    corridor: corridors[entry.corridor].name,
+    corridor: corridors[entry.choice].name,
     rank: entry.rank,
     is_tied: ranked.count(other => other.rank == entry.rank) > 1,
     extra_pairless_years: in_years(entry.effect),
-    clearly_worse_than: entry.worse_than.map(other => corridors[other].name),
-    ranges: changes(open, closed[entry.corridor], corridors.size),
+    clearly_worse_than: entry.ahead_of.map(other => corridors[other].name),
+    ranges: changes(open, closed[entry.choice], corridors.size),
   })
 
   Forecast { settings, ranges, closures }

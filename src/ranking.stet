@@ -1,59 +1,62 @@
-// Ranks the corridors by the harm of closing them, with ties where the futures can't tell.
+// Ranks choices, such as closures or plans, by their scores, with ties where the futures can't
+// tell.
 import ./noise { Difference }
 
-// `effect` is the harm beyond that with every corridor open. `worse_than` lists the corridors whose
-// closing is clearly less harmful, some of which may share its rank through a chain of ties.
-pub data Ranked { corridor: Size, rank: Int, effect: Difference, worse_than: List<Size> }
+// `effect` is the score beyond the baseline's. `ahead_of` lists the choices whose scores are
+// clearly lower, some of which may share its rank through a chain of ties.
+pub data Ranked { choice: Size, rank: Int, effect: Difference, ahead_of: List<Size> }
 
 // Whether two sets of futures differ by more than noise, after a correction for every pair that can
-// be made of this many maps.
+// be made of this many maps, if there are any.
 pub spec fn clearly_differ(first: [Int], second: [Int], maps: Int) -> Bool {
   opaque
-  pairs = maps * (maps - 1) / 2
+  pairs = if maps == 1 { 1 } else { maps * (maps - 1) / 2 }
   1 <= pairs <= Int.max_value()
     and noise.compare(first, second, pairs) returns _
     and noise.compare(first, second, pairs).is_clear()
 }
 
-// Two closures are separated if their harms differ from each other, and one's from the open map's.
-pub spec fn can_separate(one: [Int], other: [Int], open: [Int], corridors: Int) -> Bool {
-  maps = corridors + 1
+// Two choices are separated if their scores differ from each other, and one's from the baseline's.
+pub spec fn can_separate(one: [Int], other: [Int], baseline: [Int], maps: Int) -> Bool {
   clearly_differ(one, other, maps)
-    and (clearly_differ(one, open, maps) or clearly_differ(other, open, maps))
+    and (clearly_differ(one, baseline, maps) or clearly_differ(other, baseline, maps))
 }
 
-spec fn are_apart(open: [Int], closed: [List<Int>], one: Size, other: Size) -> Bool {
-  max(one, other) < closed.size and can_separate(closed[one], closed[other], open, closed.size)
+spec fn are_apart(baseline: [Int], scores: [List<Int>], maps: Int, one: Size, other: Size) -> Bool {
+  max(one, other) < scores.size and can_separate(scores[one], scores[other], baseline, maps)
 }
 
-// Takes each future's harm with all corridors open, and with each one closed. The most harmful
-// closure comes first in the result.
-pub fn rank(open: [Int], closed: [List<Int>]) -> List<Ranked> {
-  // Each corridor is listed once, in the order of their mean harm.
-  claim result.size == closed.size
+// Takes each future's score for the baseline and for each choice. `maps` counts the choices, and
+// the baseline if it isn't one of them. The highest score comes first, and equal ones keep their
+// order.
+pub fn rank(baseline: [Int], scores: [List<Int>], maps: Int) -> List<Ranked> {
+  require maps >= 1
+
+  // Each choice is listed once, in the order of their mean effects.
+  claim result.size == scores.size
   claim every below, lower in result {
-    lower.corridor < closed.size and every above in 0..below {
-      result[above].corridor != lower.corridor and not result[above].effect.mean < lower.effect.mean
+    lower.choice < scores.size and every above in 0..below {
+      result[above].choice != lower.choice and not result[above].effect.mean < lower.effect.mean
     }
   }
 
-  // That harm is what closing this very corridor adds, so the ranking can't come out upside down.
+  // That effect is what this very choice adds, so the ranking can't come out upside down.
   claim every entry in result {
-    noise.is_mean_excess(entry.effect.mean, closed[entry.corridor], open)
+    noise.is_mean_excess(entry.effect.mean, scores[entry.choice], baseline)
   }
 
-  // Corridors that can't be separated share a rank.
+  // Choices that can't be separated share a rank.
   claim every below, lower in result {
     every above in 0..below {
       result[above].rank == lower.rank
-        or are_apart(open, closed, result[above].corridor, lower.corridor)
+        or are_apart(baseline, scores, maps, result[above].choice, lower.choice)
     }
   }
 
   // Whatever the test's threshold, a lead in five futures or fewer never breaks a tie.
   claim every below, lower in result {
     every above in 0..below {
-      (more, less) = (closed[result[above].corridor], closed[lower.corridor])
+      (more, less) = (scores[result[above].choice], scores[lower.choice])
       if more.sum() >= less.sum() and noise.gaps_between(more, less).size <= 5 {
         result[above].rank == lower.rank
       }
@@ -64,23 +67,21 @@ pub fn rank(open: [Int], closed: [List<Int>]) -> List<Ranked> {
   claim every at, entry in result {
     (entry.rank == at + 1) == every above in 0..at {
       every below in at..result.size {
-        are_apart(open, closed, result[above].corridor, result[below].corridor)
+        are_apart(baseline, scores, maps, result[above].choice, result[below].choice)
       }
     }
   }
 
-  // Nor does a corridor lead another within their tie, unless they can be separated.
+  // Nor does a choice lead another within their tie, unless they can be separated.
   claim every entry in result {
-    every other in entry.worse_than { are_apart(open, closed, entry.corridor, other) }
+    every other in entry.ahead_of { are_apart(baseline, scores, maps, entry.choice, other) }
   }
 
-  if closed.is_empty() { return [] }
-
-  // Each closure is compared with the open map, and with every other closure.
-  comparisons = closed.size * (closed.size + 1) / 2
-  effects = closed.map(harms => noise.compare(harms, open, comparisons))
-  prove every corridor, effect in effects {
-    effect.is_clear() == clearly_differ(closed[corridor], open, closed.size + 1)
+  // Each choice is compared with the baseline, and with every other choice.
+  comparisons = max(maps * (maps - 1) / 2, 1)
+  effects = scores.map(by_future => noise.compare(by_future, baseline, comparisons))
+  prove every choice, effect in effects {
+    effect.is_clear() == clearly_differ(scores[choice], baseline, maps)
   }
 
   order = largest_first(effects)
@@ -88,11 +89,13 @@ pub fn rank(open: [Int], closed: [List<Int>]) -> List<Ranked> {
   // Two effects that are both lost in the noise are tied, even if they lie on either side of zero.
   is_apart = order.map(one => order.map(other => {
     (effects[one].is_clear() or effects[other].is_clear())
-      and noise.compare(closed[one], closed[other], comparisons).is_clear()
+      and noise.compare(scores[one], scores[other], comparisons).is_clear()
   }))
 
   prove every above, row in is_apart {
-    every below, apart in row { apart == are_apart(open, closed, order[above], order[below]) }
+    every below, apart in row {
+      apart == are_apart(baseline, scores, maps, order[above], order[below])
+    }
   }
 
   ranks = shared_ranks(is_apart)
@@ -100,31 +103,33 @@ pub fn rank(open: [Int], closed: [List<Int>]) -> List<Ranked> {
   // Without this step, the proof takes many times as long.
   prove every at, place in ranks {
     (place == at + 1) == every above in 0..at {
-      every below in at..order.size { are_apart(open, closed, order[above], order[below]) }
+      every below in at..order.size {
+        are_apart(baseline, scores, maps, order[above], order[below])
+      }
     }
   }
 
   List.filled_by(order.size, at => Ranked {
-    corridor: order[at],
+    choice: order[at],
     rank: ranks[at],
     effect: effects[order[at]],
-    worse_than: apart_below(order, is_apart[at], at),
+    ahead_of: apart_below(order, is_apart[at], at),
   })
 }
 
 fn apart_below(order: [Size], is_apart: [Bool], at: Size) -> List<Size> {
-  claim every corridor in result {
+  claim every choice in result {
     any below in at + 1..min(order.size, is_apart.size) {
-      order[below] == corridor and is_apart[below]
+      order[below] == choice and is_apart[below]
     }
   }
 
-  var corridors = List<Size>()
+  var choices = List<Size>()
   for below in at + 1..order.size {
-    if is_apart[below] { corridors.push(order[below]) }
+    if is_apart[below] { choices.push(order[below]) }
   }
 
-  corridors
+  choices
 }
 
 // Returns the positions of the effects.

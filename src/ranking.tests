@@ -9,7 +9,7 @@ fn harms(mean: Int, swing: Int) -> List<Int> {
 
 // Returns each corridor with its rank.
 fn places(closed: [List<Int>]) -> List<(Size, Int)> {
-  rank(no_harm, closed).map(ranked => (ranked.corridor, ranked.rank))
+  rank(no_harm, closed, closed.size + 1).map(ranked => (ranked.choice, ranked.rank))
 }
 
 test "clear differences are ranked, and equal effects are tied" {
@@ -25,7 +25,7 @@ test "a lead that's within the noise is a tie" {
 test "a noisy corridor ties all those that it can't be told from" {
   closed = [harms(52, 0), harms(51, 0), harms(50, 30)]
   expect places(closed) == [(0, 1), (1, 1), (2, 1)]
-  expect rank(no_harm, closed).map(ranked => ranked.worse_than) == [[1], [], []]
+  expect rank(no_harm, closed, closed.size + 1).map(ranked => ranked.ahead_of) == [[1], [], []]
 }
 
 test "corridors with no clear effect are tied" {
@@ -43,11 +43,19 @@ test "the more corridors there are, the more futures it takes to break a tie" {
   expect places(closed)[1] == (1, if futures_ahead == futures_needed { 2 } else { 1 })
 }
 
+test "a baseline that's one of the choices is counted once" {
+  // Six futures agree by chance one time in 32, which is enough only if the 5% isn't divided.
+  ahead = List.filled(6, 1) + List.filled(94, 0)
+  expect rank(no_harm, [no_harm, ahead], 2).map(ranked => ranked.rank) == [1, 2]
+  expect rank(no_harm, [no_harm], 1).map(ranked => ranked.rank) == [1]
+}
+
 test "pure noise raises a false alarm in at most one study of twenty" {
   var rng = random.new(1), alarms = 0
   for _ in 0..400 {
     runs = List.filled_by(6, _ => List.filled_by(100, _ => rng.below(15).pow(2)))
-    if rank(runs[0], runs[1..]).any(ranked => ranked.rank > 1 or ranked.effect.is_clear()) {
+    if rank(runs[0], runs[1..], runs.size)
+        .any(ranked => ranked.rank > 1 or ranked.effect.is_clear()) {
       alarms += 1
     }
   }
@@ -74,7 +82,10 @@ test "however few futures differ, chance alone seldom makes a harm clear or brea
       closed[0][future] += if ((way >> future) & 1) == 0 { gap } else { -gap }
     }
 
-    if rank(open, closed).any(ranked => ranked.rank > 1 or ranked.effect.is_clear()) { alarms += 1 }
+    if rank(open, closed, corridors + 1)
+        .any(ranked => ranked.rank > 1 or ranked.effect.is_clear()) {
+      alarms += 1
+    }
   }
 
   expect 20 * comparisons * alarms <= ways
