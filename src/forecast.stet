@@ -122,9 +122,9 @@ pub fn run(study: Study, settings: Settings) -> Forecast uses nothing {
 }
 
 // One range in every future.
-type RangeTrials { name: Text, summary: RangeSummary, pairless_seasons: List<Int> }
+pub data RangeTrials { name: Text, summary: RangeSummary, pairless_seasons: List<Int> }
 
-fn run_trials(study: Study, closed: [Size], settings: Settings) -> List<RangeTrials> {
+pub fn run_trials(study: Study, closed: [Size], settings: Settings) -> List<RangeTrials> {
   claim result.size == study.assumptions.ranges.size
   claim every range in result { range.summary.account.reconciles() }
 
@@ -164,7 +164,7 @@ fn summarize(futures: [Outcome]) -> RangeSummary {
 
 // A future's harm is the time that its ranges spend without a breeding pair. Each range counts the
 // same whatever its size, so the small ones, which lose their pairs, decide the ranking.
-fn harms(ranges: [RangeTrials], settings: Settings) -> List<Int> {
+pub fn harms(ranges: [RangeTrials], settings: Settings) -> List<Int> {
   List.filled_by(settings.futures, at => ranges.sum(range => range.pairless_seasons[at]))
 }
 
@@ -180,7 +180,7 @@ fn changes(open: [RangeTrials], closed: [RangeTrials], corridor_count: Int) -> L
   })
 }
 
-fn in_years(seasons: Difference) -> Difference {
+pub fn in_years(seasons: Difference) -> Difference {
   Difference {
     mean: seasons.mean / F64(seasons_per_year),
     noise: seasons.noise / F64(seasons_per_year),

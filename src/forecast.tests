@@ -1,7 +1,9 @@
 import random
 import ./assumptions { Movement, TerritoryNeeds }
+import ./reckoning {
+  Correction, check_difference, check_summary, pairless_years, plain_difference, plain_futures,
+}
 import ./sketches { childless, moved, sketch, sketched_study, steady_rates, study_on }
-import ./sign_flips { plain_exact_noise }
 
 const short = Settings { futures: 20, years: 5, seed: 1 }
 
@@ -124,58 +126,7 @@ test "a summary tells how many futures from how many times" {
   }
 }
 
-// What follows works out a forecast the plain way, from the outcomes of its futures.
-
-fn plain_futures(study: Study, closed: [Size], settings: Settings) -> List<List<Outcome>> {
-  world = World.new(study, closed)
-  List.filled_by(
-    settings.futures,
-    at => outcomes.play(world, settings.seed, at + 1, settings.years * 4),
-  )
-}
-
-fn pairless_years(futures: [List<Outcome>], ranges: [Int]) -> List<F64> {
-  futures.map(by_range => F64(ranges.sum(range => by_range[range].pairless_seasons)) / 4.0)
-}
-
-// `deviations` is the threshold that the normal tables give for that many comparisons.
-data Correction { comparisons: Int, deviations: F64 }
-
-fn plain_difference(first: [F64], second: [F64], correction: Correction) -> Difference {
-  gaps = List.filled_by(first.size, at => first[at] - second[at])
-  noise = if gaps.count(gap => gap != 0.0) <= 20 {
-    plain_exact_noise(gaps, correction.comparisons)
-  } else {
-    correction.deviations * gaps.sum(gap => gap * gap).sqrt() / F64(gaps.size)
-  }
-
-  Difference { mean: gaps.sum() / F64(gaps.size), noise }
-}
-
-fn check_difference(reported: Difference, plain: Difference) {
-  expect reported.mean == plain.mean
-  expect (reported.noise - plain.noise).abs() < 1e-6
-}
-
-fn check_summary(reported: RangeSummary, futures: [Outcome]) {
-  expect reported == RangeSummary {
-    futures_emptied: futures.count(one => one.emptyings != 0),
-    emptyings: futures.sum(one => one.emptyings),
-    futures_resettled: futures.count(one => one.resettlements != 0),
-    resettlements: futures.sum(one => one.resettlements),
-    futures_ending_pairless: futures.count(one => one.standing is :vacant | :remnant),
-    mean_pairless_years: futures.sum(one => F64(one.pairless_seasons) / 4.0) / F64(futures.size),
-    account: Account {
-      opening: futures.sum(one => one.account.opening),
-      births: futures.sum(one => one.account.births),
-      deaths: futures.sum(one => one.account.deaths),
-      arrivals: futures.sum(one => one.account.arrivals),
-      departures: futures.sum(one => one.account.departures),
-      closing: futures.sum(one => one.account.closing),
-    },
-  }
-}
-
+// This works out a forecast the plain way, from the outcomes of its futures.
 fn check_every_figure(settings: Settings) {
   three = Correction { comparisons: 3, deviations: 2.39397980 }
   six = Correction { comparisons: 6, deviations: 2.63825727 }

@@ -3,8 +3,18 @@
 import ./noise { Difference }
 
 // `effect` is the score beyond the baseline's. `ahead_of` lists the choices whose scores are
-// clearly lower, some of which may share its rank through a chain of ties.
-pub data Ranked { choice: Size, rank: Int, effect: Difference, ahead_of: List<Size> }
+// clearly lower, some of which may share its rank through a chain of ties. A choice is beaten if
+// another is ahead of it.
+pub data Ranked {
+  choice: Size,
+  rank: Int,
+  effect: Difference,
+  ahead_of: List<Size>,
+  is_beaten: Bool,
+}
+
+// Each map is compared with every other. With only one, the chance of a false alarm isn't divided.
+pub fn comparisons_among(maps: Int) -> Int { max(maps * (maps - 1) / 2, 1) }
 
 // Whether two sets of futures differ by more than noise, after a correction for every pair that can
 // be made of this many maps, if there are any.
@@ -77,8 +87,14 @@ pub fn rank(baseline: [Int], scores: [List<Int>], maps: Int) -> List<Ranked> {
     every other in entry.ahead_of { are_apart(baseline, scores, maps, entry.choice, other) }
   }
 
-  // Each choice is compared with the baseline, and with every other choice.
-  comparisons = max(maps * (maps - 1) / 2, 1)
+  // A choice is beaten just when one that's above it can be separated from it.
+  claim every below, lower in result {
+    lower.is_beaten == any above in 0..below {
+      are_apart(baseline, scores, maps, result[above].choice, lower.choice)
+    }
+  }
+
+  comparisons = comparisons_among(maps)
   effects = scores.map(by_future => noise.compare(by_future, baseline, comparisons))
   prove every choice, effect in effects {
     effect.is_clear() == clearly_differ(scores[choice], baseline, maps)
@@ -114,6 +130,7 @@ pub fn rank(baseline: [Int], scores: [List<Int>], maps: Int) -> List<Ranked> {
     rank: ranks[at],
     effect: effects[order[at]],
     ahead_of: apart_below(order, is_apart[at], at),
+    is_beaten: is_apart[..at].any(row => row[at]),
   })
 }
 

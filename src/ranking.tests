@@ -26,6 +26,12 @@ test "a noisy corridor ties all those that it can't be told from" {
   closed = [harms(52, 0), harms(51, 0), harms(50, 30)]
   expect places(closed) == [(0, 1), (1, 1), (2, 1)]
   expect rank(no_harm, closed, closed.size + 1).map(ranked => ranked.ahead_of) == [[1], [], []]
+  expect rank(no_harm, closed, 4).map(ranked => ranked.is_beaten) == [false, true, false]
+}
+
+test "of two choices with no clear effect, neither beats the other, however they differ" {
+  expect noise.compare(harms(2, 30), harms(-2, 30), 3).is_clear()
+  expect not rank(no_harm, [harms(2, 30), harms(-2, 30)], 3).any(ranked => ranked.is_beaten)
 }
 
 test "corridors with no clear effect are tied" {
