@@ -1,12 +1,11 @@
-// Lays out a forecast for people to read.
+// Lays out a forecast, or a ranking of plans, for people to read.
 import unicode { Align }
-import ./forecast { Closure, Forecast, Settings }
+import ./forecast { Closure, Forecast, RangeSummary, Settings }
 import ./noise { Difference }
+import ./protection { Protection, RankedPlan }
 
 pub fn text(found: Forecast) -> Text {
-  settings = found.settings
-  heading = "{settings.futures.with_noun("future", "futures")} of {settings.years.with_noun("year", "years")}, seed {settings.seed}\n"
-  var sections: List<Text> = [heading, ranges(found), accounts(found)]
+  var sections: List<Text> = ["{heading(found.settings)}\n", ranges(found), accounts(found)]
   if found.closures.is_empty() {
     sections.push("The study has no corridors to rank.\n")
   } else {
@@ -14,6 +13,10 @@ pub fn text(found: Forecast) -> Text {
   }
 
   sections.join("\n")
+}
+
+fn heading(settings: Settings) -> Text {
+  "{settings.futures.with_noun("future", "futures")} of {settings.years.with_noun("year", "years")}, seed {settings.seed}"
 }
 
 fn ranges(found: Forecast) -> Text {
@@ -62,13 +65,12 @@ fn ranking(found: Forecast) -> Text {
   var rows: List<List<Text>> = [["Rank", "Corridor", "Harm", "Noise", "Effect"]]
   for closure in found.closures {
     effect = closure.extra_pairless_years
-    rank = if closure.is_tied { "{closure.rank} (tied)" } else { "{closure.rank}" }
     rows.push([
-      rank,
+      place(closure.rank, closure.is_tied),
       closure.corridor,
       signed(effect.mean),
-      "±{effect.noise.to_fixed(2)}",
-      verdict(effect),
+      margin(effect),
+      verdict(effect, "loss harms", "loss helps"),
     ])
   }
 
@@ -91,13 +93,19 @@ fn lead_within_tie(closure: Closure, found: Forecast) -> Text? {
   "Within their tie, losing {closure.corridor} is clearly worse than losing {names}.\n"
 }
 
-fn verdict(effect: Difference) -> Text {
+fn place(rank: Int, is_tied: Bool) -> Text {
+  if is_tied { "{rank} (tied)" } else { "{rank}" }
+}
+
+fn margin(effect: Difference) -> Text { "±{effect.noise.to_fixed(2)}" }
+
+fn verdict(effect: Difference, if_positive: Str, if_negative: Str) -> Text {
   if not effect.is_clear() {
     "within noise"
   } else if effect.mean > 0.0 {
-    "loss harms"
+    if_positive
   } else {
-    "loss helps"
+    if_negative
   }
 }
 
@@ -113,15 +121,12 @@ fn changes(found: Forecast) -> Text {
 
     for at, range in closure.ranges {
       if not range.extra_pairless_years.is_clear() { continue }
-      (open, closed) = (found.ranges[at].summary, range.summary)
-      rows.push([
-        closure.corridor,
-        range.name,
-        shift(open.futures_emptied, closed.futures_emptied, settings),
-        shift(open.futures_resettled, closed.futures_resettled, settings),
-        shift(open.futures_ending_pairless, closed.futures_ending_pairless, settings),
-        signed(range.extra_pairless_years.mean),
-      ])
+      labels: List<Text> = [closure.corridor, range.name]
+      rows.push(
+        labels
+          + shifts(found.ranges[at].summary, range.summary, settings)
+          + [signed(range.extra_pairless_years.mean)]
+      )
     }
   }
 
@@ -131,6 +136,81 @@ fn changes(found: Forecast) -> Text {
 
     {unicode.format_table(rows, names_then_numbers(2, 4))}
     """
+}
+
+pub fn plans_text(found: Protection) -> Text {
+  all_open = found.saved_years_with_all_open
+  """
+    {heading(found.settings)}, budget {found.budget.with_commas()}
+    Safe under every plan: {listing(found.safe)}
+
+    {plan_ranking(found)}
+    Keeping every corridor open saves {signed(all_open.mean)} {margin(all_open)}.
+    In every unbeaten plan: {listing(found.in_every_unbeaten_plan)}
+
+    {plan_changes(found)}
+    """
+}
+
+fn plan_ranking(found: Protection) -> Text {
+  var rows: List<List<Text>> = [["Rank", "Protect", "Cost", "Saved", "Noise", "Effect", "Beaten"]]
+  for plan in found.plans {
+    rows.push([
+      place(plan.rank, plan.is_tied),
+      plan_name(plan),
+      plan.cost.with_commas(),
+      signed(plan.saved_years.mean),
+      margin(plan.saved_years),
+      verdict(plan.saved_years, "helps", "harms"),
+      if plan.is_beaten { "yes" } else { "no" },
+    ])
+  }
+
+  """
+    PLANS, MOST HELPFUL FIRST
+    Saved is the pairless years that a plan prevents, over all ranges. Noise is what chance could give.
+
+    {unicode.format_table(rows, names_then_numbers(2, 3))}
+    """
+}
+
+fn plan_changes(found: Protection) -> Text {
+  empty = found.plans.first_where(plan => plan.corridors.is_empty())
+    else panic("every budget allows the empty plan")
+  var rows: List<List<Text>> = [
+    ["Protect", "Range", "Empties", "Resettled", "Ends pairless", "Saved"],
+  ]
+  for plan in found.plans {
+    if plan.is_beaten { continue }
+    if not plan.ranges.any(range => range.saved_years.is_clear()) {
+      rows.push([plan_name(plan), "(none)"])
+    }
+
+    for at, range in plan.ranges {
+      if not range.saved_years.is_clear() { continue }
+      labels: List<Text> = [plan_name(plan), range.name]
+      rows.push(
+        labels
+          + shifts(empty.ranges[at].summary, range.summary, found.settings)
+          + [signed(range.saved_years.mean)]
+      )
+    }
+  }
+
+  """
+    WHAT EACH UNBEATEN PLAN CHANGES
+    A range is listed if its pairless years differ by more than noise from those with nothing protected.
+
+    {unicode.format_table(rows, names_then_numbers(2, 4))}
+    """
+}
+
+fn plan_name(plan: RankedPlan) -> Text {
+  if plan.corridors.is_empty() { "(nothing)" } else { plan.corridors.join(" + ") }
+}
+
+fn listing(names: [Text]) -> Text {
+  if names.is_empty() { "(none)" } else { names.join(", ") }
 }
 
 fn names_then_numbers(names: Size, numbers: Size) -> List<Align> {
@@ -145,8 +225,17 @@ fn share(futures: Int, settings: Settings) -> Text {
   "{percent.to_fixed(1)}%"
 }
 
-fn shift(open: Int, closed: Int, settings: Settings) -> Text {
-  "{share(open, settings)} → {share(closed, settings)}"
+// The columns Empties, Resettled and Ends pairless.
+fn shifts(before: RangeSummary, after: RangeSummary, settings: Settings) -> List<Text> {
+  [
+    shift(before.futures_emptied, after.futures_emptied, settings),
+    shift(before.futures_resettled, after.futures_resettled, settings),
+    shift(before.futures_ending_pairless, after.futures_ending_pairless, settings),
+  ]
+}
+
+fn shift(before: Int, after: Int, settings: Settings) -> Text {
+  "{share(before, settings)} → {share(after, settings)}"
 }
 
 fn signed(years: F64) -> Text {

@@ -1,5 +1,6 @@
 import ./forecast { ChangedRange, OpenRange, RangeSummary }
 import ./population { Account }
+import ./protection { ProtectedRange }
 
 const when_open = RangeSummary {
   futures_emptied: 20,
@@ -106,6 +107,65 @@ test "a tie for first place is shown, and each changed range is set beside its o
     South    Ала-Тоо  20.0% → 40.0%  10.0% → 0.0%  12.0% → 45.0%           +6.00
 
     """)
+}
+
+fn plan(corridors: [Text], rank: Int, mean: F64, summary: RangeSummary) -> RankedPlan {
+  saved_years = Difference { mean, noise: 0.5 }
+  RankedPlan {
+    corridors,
+    cost: 1500 * corridors.size,
+    rank,
+    is_tied: rank > 1,
+    is_beaten: rank > 1,
+    saved_years,
+    ranges: [
+      ProtectedRange {
+        name: "Calm",
+        saved_years: Difference { mean: -1.0, noise: 0.5 },
+        summary: when_closed,
+      },
+      ProtectedRange { name: "Ала-Тоо", saved_years, summary },
+    ],
+  }
+}
+
+test "a plan or a range may be harmed, and changes start from the empty plan wherever it's listed" {
+  found = Protection {
+    settings: Settings { futures: 100, years: 50, seed: 7 },
+    budget: 3000,
+    safe: ["Ford", "Col"],
+    plans: [
+      plan(["High", "Mid"], 1, 6.0, when_open),
+      plan([], 2, 0.0, when_closed),
+      plan(["Low"], 2, -0.75, when_open),
+    ],
+    saved_years_with_all_open: Difference { mean: -0.25, noise: 1.5 },
+    in_every_unbeaten_plan: ["High", "Mid"],
+  }
+
+  expect plans_text(found) == """
+    100 futures of 50 years, seed 7, budget 3,000
+    Safe under every plan: Ford, Col
+
+    PLANS, MOST HELPFUL FIRST
+    Saved is the pairless years that a plan prevents, over all ranges. Noise is what chance could give.
+
+    Rank      Protect      Cost  Saved  Noise  Effect        Beaten
+    1         High + Mid  3,000  +6.00  ±0.50  helps         no
+    2 (tied)  (nothing)       0   0.00  ±0.50  within noise  yes
+    2 (tied)  Low         1,500  -0.75  ±0.50  harms         yes
+
+    Keeping every corridor open saves -0.25 ±1.50.
+    In every unbeaten plan: High, Mid
+
+    WHAT EACH UNBEATEN PLAN CHANGES
+    A range is listed if its pairless years differ by more than noise from those with nothing protected.
+
+    Protect     Range          Empties     Resettled  Ends pairless  Saved
+    High + Mid  Calm     40.0% → 40.0%   0.0% → 0.0%  45.0% → 45.0%  -1.00
+    High + Mid  Ала-Тоо  40.0% → 20.0%  0.0% → 10.0%  45.0% → 12.0%  +6.00
+
+    """
 }
 
 test "only never is 0%, and only always is 100%" {
