@@ -2,8 +2,11 @@ import cli
 import io
 import json
 import system
+import ./assumptions { Cost }
 import ./forecast { Count, Settings }
 import ./history { Choice }
+import ./plans
+import ./protection
 import ./report
 import ./study { Study }
 
@@ -11,10 +14,19 @@ import ./study { Study }
 // folder with study.json, habitat.asc, prey.asc, barriers.asc, ranges.asc and corridors.asc.
 type Command =
   | rank(study: cli.File, Rank)  // rank the corridors over many futures
+  | protect(study: cli.File, Protect)  // rank the sets of corridors that a budget can protect
   | ledger(study: cli.File, OneFuture)  // print one future's counts for each season, as CSV
   | follow(study: cli.File, cat: Int?, OneFuture)  // tell the lives in one future, or one cat's
 
 data Rank {
+  futures: Count = 1000,  // how many futures to run
+  years: Count = 50,      // how long each future lasts
+  seed: Int = 1,          // the same seed gives the same futures
+  json: Bool,             // print every figure as JSON
+}
+
+data Protect {
+  budget: Cost,           // the most that a plan's corridors may cost
   futures: Count = 1000,  // how many futures to run
   years: Count = 50,      // how long each future lasts
   seed: Int = 1,          // the same seed gives the same futures
@@ -34,9 +46,11 @@ Command is cli.Cli
 
 type NoSuchCorridor { name: Text }
 
+fn read_part(folder: cli.File, name: Str) -> Text { io.read_text("{folder.path()}/{name}") }
+
 fn read_study(folder: cli.File) -> Study {
   study.load(
-    name => io.read_text("{folder.path()}/{name}"),
+    name => read_part(folder, name),
     warning => io.print_error("leopards: warning: {warning}"),
   )
 }
@@ -49,6 +63,26 @@ fn rank(loaded: Study, options: Rank) {
   })
 
   output = if options.json { "{json.pretty(json.encode(found))}\n" } else { report.text(found) }
+  io.with_stdout(add => add(output))
+}
+
+fn protect(folder: cli.File, options: Protect) {
+  // A large map takes a while to divide, so too many plans are refused before it's read.
+  assumed = study.load_assumptions(name => read_part(folder, name))
+  _ = plans.within(options.budget, assumed.corridors)
+
+  found = protection.run(read_study(folder), options.budget, Settings {
+    futures: options.futures,
+    years: options.years,
+    seed: options.seed,
+  })
+
+  output = if options.json {
+    "{json.pretty(json.encode(found))}\n"
+  } else {
+    report.plans_text(found)
+  }
+
   io.with_stdout(add => add(output))
 }
 
@@ -66,6 +100,7 @@ fn choose(loaded: Study, options: OneFuture) -> Choice {
 fn run(command: Command) {
   match command {
     :rank(folder, options) => rank(read_study(folder), options)
+    :protect(folder, options) => protect(folder, options)
     :ledger(folder, options) => {
       loaded = read_study(folder)
       io.with_stdout(add => history.ledger(loaded, choose(loaded, options), text => add(text)))
@@ -85,6 +120,10 @@ fn main() -> u8 {
         io.report(1, "leopards: {problem.file}: {system.unquoted_line(problem.reason)}")
       io.Error(error) => io.report(1, "leopards: {error}")
       NoSuchCorridor(missing) => io.report(2, "leopards: no corridor is named {missing.name}")
+      plans.TooMany(_) => io.report(
+        2,
+        "leopards: this budget allows more than {plans.most_plans} plans, which is the limit: try a lower budget, or mark more corridors as safe",
+      )
       history.NoSuchCat(missing) => io.report(2, "leopards: this future has no cat {missing.id}")
     }
   }

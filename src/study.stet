@@ -14,10 +14,7 @@ const assumptions_file = "study.json"
 // `contents_of` gives the text of the study's file with that name, and `warn` is given each
 // warning.
 pub fn load<E>(contents_of: fn(Str) -> Text fails E, warn: fn(Str)) -> Study {
-  assumed = assumptions.parse(contents_of(assumptions_file)) catch assumptions.Invalid(e) {
-    fail Problem { file: assumptions_file, reason: e.reason }
-  }
-
+  assumed = load_assumptions(contents_of)
   layers = Layers {
     habitat: read_layer("habitat.asc", contents_of),
     prey: read_layer("prey.asc", contents_of),
@@ -27,6 +24,12 @@ pub fn load<E>(contents_of: fn(Str) -> Text fails E, warn: fn(Str)) -> Study {
   }
 
   Study.new(assumed, layers.combine(assumed), warn)
+}
+
+pub fn load_assumptions<E>(contents_of: fn(Str) -> Text fails E) -> Assumptions {
+  assumptions.parse(contents_of(assumptions_file)) catch assumptions.Invalid(e) {
+    fail Problem { file: assumptions_file, reason: e.reason }
+  }
 }
 
 pub fn Study.new(take assumed: Assumptions, take land: Terrain, warn: fn(Str)) -> Study {
