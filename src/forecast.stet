@@ -3,7 +3,7 @@ import json { Json }
 import parallel
 import ./cats { seasons_per_year }
 import ./future { World }
-import ./noise { Difference }
+import ./noise { Difference, Family }
 import ./outcomes { Outcome }
 import ./population { Account }
 import ./ranking
@@ -169,9 +169,9 @@ pub fn harms(ranges: [RangeTrials], settings: Settings) -> List<Int> {
 }
 
 fn changes(open: [RangeTrials], closed: [RangeTrials], corridor_count: Int) -> List<ChangedRange> {
-  comparisons = corridor_count * open.size
+  family = Family(corridor_count * open.size)
   List.filled_by(open.size, range => {
-    extra = noise.compare(closed[range].pairless_seasons, open[range].pairless_seasons, comparisons)
+    extra = noise.compare(closed[range].pairless_seasons, open[range].pairless_seasons, family)
     ChangedRange {
       name: open[range].name,
       extra_pairless_years: in_years(extra),

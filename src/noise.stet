@@ -26,15 +26,23 @@ const false_alarm_odds = 20
 
 const most_futures_for_exact_test = 20
 
-// Compares two scores for each of the same futures, as one of this many comparisons. If there were
-// no real difference, each future's would be as likely to be negative as positive. This is the
+// Comparisons that share that chance. The threshold of the test's normal form is slow to find, and
+// 256 plans make 32,640 pairs, so it's found once for all of them.
+pub type Family { pub readonly comparisons: Int, deviations: F64 } where comparisons >= 1
+
+pub fn Family.new(comparisons: Int) -> Family {
+  Family { comparisons, deviations: deviations_needed(comparisons) }
+}
+
+// Compares two scores for each of the same futures, as one of a family of comparisons. If there
+// were no real difference, each future's would be as likely to be negative as positive. This is the
 // paired sign-flip test, which unlike a t test isn't fooled by futures that happen to agree.
-pub fn compare(first: [Int], second: [Int], comparisons: Int) -> Difference {
-  require first.size == second.size, first.size > 0, comparisons >= 1
+pub fn compare(first: [Int], second: [Int], family: Family) -> Difference {
+  require first.size == second.size, first.size > 0
   claim is_mean_excess(result.mean, first, second)
   claim if gaps_between(first, second).size <= 20 {
     any size: Int {
-      is_exact_noise(size, gaps_between(first, second), comparisons)
+      is_exact_noise(size, gaps_between(first, second), family.comparisons)
         and result.noise == F64(size) / F64(first.size)
     }
   }
@@ -55,10 +63,10 @@ pub fn compare(first: [Int], second: [Int], comparisons: Int) -> Difference {
   }
 
   noise = if gaps.size <= most_futures_for_exact_test {
-    F64(exact_noise(gaps, comparisons))
+    F64(exact_noise(gaps, family.comparisons))
   } else {
     // The variance of the total is the sum of the squares.
-    deviations_needed(comparisons) * gaps.sum(gap => F64(gap) * F64(gap)).sqrt()
+    family.deviations * gaps.sum(gap => F64(gap) * F64(gap)).sqrt()
   }
 
   // Rounding can't lift a total that's within its noise above it.
@@ -114,21 +122,26 @@ fn exact_noise(gaps: [Gap], comparisons: Int) -> Int {
     invariant low == 0 or ways_exceeding(gaps, 0, low - 1) > allowed
 
     middle = low + (high - low) / 2
-    if count_exceeding(gaps, 0, middle) > allowed { low = middle + 1 } else { high = middle }
+    if count_exceeding(gaps, 0, middle, allowed + 1) > allowed {
+      low = middle + 1
+    } else {
+      high = middle
+    }
   }
 
   high
 }
 
-// It stops early wherever the gaps that are left are too small to matter.
-fn count_exceeding(gaps: [Gap], start: Int, size: Int) -> Int {
-  claim result == ways_exceeding(gaps, start, size)
+// It stops early once it has counted `enough`, and wherever the gaps that are left are too small to
+// matter. So the more comparisons there are, the quicker each one is.
+fn count_exceeding(gaps: [Gap], start: Int, size: Int, enough: Size) -> Size {
+  claim result == min(ways_exceeding(gaps, start, size), enough)
 
   leeway = gaps.sum()
-  if start.abs() + leeway <= size { return 0 }
-  if start.abs() - leeway > size { return 1 << gaps.size }
-  count_exceeding(gaps[1..], start + gaps[0], size)
-    + count_exceeding(gaps[1..], start - gaps[0], size)
+  if enough == 0 or start.abs() + leeway <= size { return 0 }
+  if start.abs() - leeway > size { return min(1 << gaps.size, enough) }
+  adding = count_exceeding(gaps[1..], start + gaps[0], size, enough)
+  adding + count_exceeding(gaps[1..], start - gaps[0], size, enough - adding)
 }
 
 // How many standard deviations a difference needs, in the test's normal form.

@@ -2,7 +2,7 @@
 import json { Json }
 import ./assumptions { Corridor, Cost }
 import ./forecast { RangeSummary, RangeTrials, Settings, harms, in_years, run_trials }
-import ./noise { Difference }
+import ./noise { Difference, Family }
 import ./plans { Plan }
 import ./ranking
 import ./study { Study }
@@ -49,7 +49,7 @@ pub fn run(study: Study, budget: Cost, settings: Settings) -> Protection uses no
   })
 
   all_open = score(run_trials(study, [], settings), settings)
-  saved_with_all_open = noise.compare(all_open, scores[0], ranking.comparisons_among(allowed.size))
+  saved_with_all_open = noise.compare(all_open, scores[0], ranking.pairs_among(allowed.size))
   Protection {
     settings,
     budget,
@@ -76,10 +76,10 @@ fn changes(
   protected: [RangeTrials],
   plan_count: Int,
 ) -> List<ProtectedRange> {
-  comparisons = max((plan_count - 1) * protected.size, 1)
+  family = Family(max((plan_count - 1) * protected.size, 1))
   List.filled_by(protected.size, range => {
     (before, after) = (unprotected[range], protected[range])
-    saved = noise.compare(before.pairless_seasons, after.pairless_seasons, comparisons)
+    saved = noise.compare(before.pairless_seasons, after.pairless_seasons, family)
     ProtectedRange { name: after.name, saved_years: in_years(saved), summary: after.summary }
   })
 }

@@ -1,6 +1,6 @@
 // Ranks choices, such as closures or plans, by their scores, with ties where the futures can't
 // tell.
-import ./noise { Difference }
+import ./noise { Difference, Family }
 
 // `effect` is the score beyond the baseline's. `ahead_of` lists the choices whose scores are
 // clearly lower, some of which may share its rank through a chain of ties. A choice is beaten if
@@ -14,7 +14,7 @@ pub data Ranked {
 }
 
 // Each map is compared with every other. With only one, the chance of a false alarm isn't divided.
-pub fn comparisons_among(maps: Int) -> Int { max(maps * (maps - 1) / 2, 1) }
+pub fn pairs_among(maps: Int) -> Family { Family(max(maps * (maps - 1) / 2, 1)) }
 
 // Whether two sets of futures differ by more than noise, after a correction for every pair that can
 // be made of this many maps, if there are any.
@@ -22,8 +22,8 @@ pub spec fn clearly_differ(first: [Int], second: [Int], maps: Int) -> Bool {
   opaque
   pairs = if maps == 1 { 1 } else { maps * (maps - 1) / 2 }
   1 <= pairs <= Int.max_value()
-    and noise.compare(first, second, pairs) returns _
-    and noise.compare(first, second, pairs).is_clear()
+    and noise.compare(first, second, Family(pairs)) returns _
+    and noise.compare(first, second, Family(pairs)).is_clear()
 }
 
 // Two choices are separated if their scores differ from each other, and one's from the baseline's.
@@ -94,8 +94,8 @@ pub fn rank(baseline: [Int], scores: [List<Int>], maps: Int) -> List<Ranked> {
     }
   }
 
-  comparisons = comparisons_among(maps)
-  effects = scores.map(by_future => noise.compare(by_future, baseline, comparisons))
+  family = pairs_among(maps)
+  effects = scores.map(by_future => noise.compare(by_future, baseline, family))
   prove every choice, effect in effects {
     effect.is_clear() == clearly_differ(scores[choice], baseline, maps)
   }
@@ -103,14 +103,16 @@ pub fn rank(baseline: [Int], scores: [List<Int>], maps: Int) -> List<Ranked> {
   order = largest_first(effects)
 
   // Two effects that are both lost in the noise are tied, even if they lie on either side of zero.
-  is_apart = order.map(one => order.map(other => {
-    (effects[one].is_clear() or effects[other].is_clear())
-      and noise.compare(scores[one], scores[other], comparisons).is_clear()
+  is_apart = List.filled_by(order.size, above => List.filled_by(order.size, below => {
+    (one, other) = (order[above], order[below])
+    above < below
+      and (effects[one].is_clear() or effects[other].is_clear())
+      and noise.compare(scores[one], scores[other], family).is_clear()
   }))
 
   prove every above, row in is_apart {
     every below, apart in row {
-      apart == are_apart(baseline, scores, maps, order[above], order[below])
+      apart == (above < below and are_apart(baseline, scores, maps, order[above], order[below]))
     }
   }
 
@@ -162,8 +164,8 @@ fn largest_first(effects: [Difference]) -> List<Size> {
   List.filled_by(effects.size, at => Size(at)).sorted_by(at => -effects[at].mean)
 }
 
-// Ranks entries that are already in order, as in 1, 2, 2, 4. `is_apart[a][b]` says whether the
-// entries at those positions can be told apart.
+// Ranks entries that are already in order, as in 1, 2, 2, 4. Where a is less than b,
+// `is_apart[a][b]` says whether the entries at those positions can be told apart.
 fn shared_ranks(is_apart: [List<Bool>]) -> List<Int> {
   proved require every row in is_apart { row.size == is_apart.size }
   claim result.size == is_apart.size

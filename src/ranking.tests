@@ -30,7 +30,7 @@ test "a noisy corridor ties all those that it can't be told from" {
 }
 
 test "of two choices with no clear effect, neither beats the other, however they differ" {
-  expect noise.compare(harms(2, 30), harms(-2, 30), 3).is_clear()
+  expect noise.compare(harms(2, 30), harms(-2, 30), Family(3)).is_clear()
   expect not rank(no_harm, [harms(2, 30), harms(-2, 30)], 3).any(ranked => ranked.is_beaten)
 }
 
