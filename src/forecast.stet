@@ -83,11 +83,26 @@ pub fn run(study: Study, settings: Settings) -> Forecast uses nothing {
   corridors = study.assumptions.corridors
   open = run_trials(study, [], settings)
   closed = List.filled_by(corridors.size, corridor => run_trials(study, [corridor], settings))
-  ranked = ranking.rank(
-    harms(open, settings),
-    closed.map(trials => harms(trials, settings)),
-    corridors.size + 1,
-  )
+  scores = closed.map(trials => harms(trials, settings))
+  ranked = ranking.rank(harms(open, settings), scores, corridors.size + 1)
+
+  prove every one in 0..corridors.size {
+    scores[one] == harms(run_trials(study, [one], settings), settings)
+  }
+
+  prove harms(open, settings) == harms(run_trials(study, [], settings), settings)
+  prove every one in 0..corridors.size {
+    every other in 0..corridors.size {
+      if ranking.can_separate(
+        scores[one],
+        scores[other],
+        harms(open, settings),
+        corridors.size + 1,
+      ) {
+        futures_separate(study, settings, corridors[one].name, corridors[other].name)
+      }
+    }
+  }
 
   // This step carries the ranking's ties from the corridors' positions over to their names.
   prove every below, lower in ranked {

@@ -50,6 +50,8 @@ pub fn within(budget: Cost, corridors: [Corridor]) -> List<Plan> {
     }
   }
 
+  claim if succeeds { result.size > 0 and result[0].protected.is_empty() }
+
   // It refuses just when there are more than 256.
   claim if succeeds { 1 <= result.size <= 256 }
   claim if fails {
@@ -88,7 +90,16 @@ pub fn within(budget: Cost, corridors: [Corridor]) -> List<Plan> {
     if plans.size > most_plans { fail TooMany {} }
   }
 
-  plans.sorted_by(plan => (plan.cost, plan.protected.size, plan.protected[..]))
+  prove lists(plans, [])
+  sorted = plans.sorted_by(plan => (plan.cost, plan.protected.size, plan.protected[..]))
+  prove any plan in sorted { plan.protected.size == 0 and plan.cost == 0 }
+  prove every plan in sorted { plan.cost >= 0 }
+  prove every plan in sorted { sorted[0].cost <= plan.cost }
+  prove every plan in sorted {
+    sorted[0].cost < plan.cost or sorted[0].protected.size <= plan.protected.size
+  }
+
+  sorted
 }
 
 // Adds one more corridor to each plan that can afford it.

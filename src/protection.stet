@@ -30,10 +30,92 @@ pub data Protection is Json {
   in_every_unbeaten_plan: List<Text>,
 }
 
+spec fn reports(listed: RankedPlan, plan: Plan, study: Study) -> Bool {
+  listed.cost == plan.cost and is_named(plan, listed.corridors, study.assumptions.corridors)
+}
+
+spec fn is_named(plan: Plan, given: [Text], corridors: [Corridor]) -> Bool {
+  given.size == plan.protected.size and every at, position in plan.protected {
+    position < corridors.size and given[at] == corridors[position].name
+  }
+}
+
+// Whether the futures under one of the listed plans can be told from those under the other.
+spec fn futures_separate(
+  study: Study,
+  settings: Settings,
+  allowed: [Plan],
+  upper: RankedPlan,
+  lower: RankedPlan,
+) -> Bool {
+  opaque
+  any one in allowed {
+    any other in allowed {
+      reports(upper, one, study)
+        and reports(lower, other, study)
+        and ranking.can_separate(
+          score(play(study, one, settings), settings),
+          score(play(study, other, settings), settings),
+          score(play(study, allowed[0], settings), settings),
+          allowed.size,
+        )
+    }
+  }
+}
+
+// It may use no clock or outside randomness, so its arguments alone decide the result.
 pub fn run(study: Study, budget: Cost, settings: Settings) -> Protection uses nothing {
+  // The report has each of the budget's plans, and no more.
+  claim if succeeds {
+    allowed = plans.within(budget, study.assumptions.corridors)
+    result.plans.size == allowed.size
+      and (every plan in allowed {
+        any listed in result.plans { reports(listed, plan, study) }
+      })
+      and every listed in result.plans {
+        any plan in allowed { reports(listed, plan, study) }
+      }
+  }
+
+  // Nobody is told to spend more than they have.
+  claim if succeeds {
+    every plan in result.plans { plan.cost <= budget }
+  }
+
+  // Every range's totals reconcile, under every plan.
+  claim if succeeds {
+    every plan in result.plans {
+      plan.ranges.size == study.assumptions.ranges.size
+        and every range in plan.ranges { range.summary.account.reconciles() }
+    }
+  }
+
+  // Plans whose futures can't be separated are reported as tied, and neither beats the other.
+  claim if succeeds {
+    allowed = plans.within(budget, study.assumptions.corridors)
+    every below, lower in result.plans {
+      every above in 0..below {
+        upper = result.plans[above]
+        (upper.rank == lower.rank and upper.is_tied and lower.is_tied)
+          or futures_separate(study, settings, allowed, upper, lower)
+      }
+    }
+  }
+
+  claim if succeeds {
+    allowed = plans.within(budget, study.assumptions.corridors)
+    every below, lower in result.plans {
+      if lower.is_beaten {
+        any above in 0..below {
+          futures_separate(study, settings, allowed, result.plans[above], lower)
+        }
+      }
+    }
+  }
+
   corridors = study.assumptions.corridors
   allowed = plans.within(budget, corridors)
-  trials = allowed.map(plan => run_trials(study, plan.closed(corridors), settings))
+  trials = allowed.map(plan => play(study, plan, settings))
   scores = trials.map(ranges => score(ranges, settings))
 
   // The empty plan is the first, and plans that save the same keep their order.
@@ -48,6 +130,43 @@ pub fn run(study: Study, budget: Cost, settings: Settings) -> Protection uses no
     ranges: changes(trials[0], trials[entry.choice], allowed.size),
   })
 
+  prove every at, listed in ranked_plans { reports(listed, allowed[ranked[at].choice], study) }
+  prove every at, plan in allowed { scores[at] == score(play(study, plan, settings), settings) }
+  prove every below, lower in ranked {
+    every above in 0..below {
+      if ranking.can_separate(
+        scores[ranked[above].choice],
+        scores[lower.choice],
+        scores[0],
+        allowed.size,
+      ) {
+        futures_separate(study, settings, allowed, ranked_plans[above], ranked_plans[below])
+      }
+    }
+  }
+
+  prove every below, lower in ranked_plans {
+    every above in 0..below {
+      upper = ranked_plans[above]
+      upper.rank == lower.rank or futures_separate(study, settings, allowed, upper, lower)
+    }
+  }
+
+  prove every below, lower in ranked_plans {
+    every above in 0..below {
+      upper = ranked_plans[above]
+      if upper.rank == lower.rank { upper.is_tied and lower.is_tied }
+    }
+  }
+
+  prove every below, lower in ranked_plans {
+    if lower.is_beaten {
+      any above in 0..below {
+        futures_separate(study, settings, allowed, ranked_plans[above], lower)
+      }
+    }
+  }
+
   all_open = score(run_trials(study, [], settings), settings)
   saved_with_all_open = noise.compare(all_open, scores[0], ranking.pairs_among(allowed.size))
   Protection {
@@ -60,6 +179,10 @@ pub fn run(study: Study, budget: Cost, settings: Settings) -> Protection uses no
       .filter(name => ranked_plans.all(plan => plan.is_beaten or plan.corridors.has(name))),
     plans: ranked_plans,
   }
+}
+
+fn play(study: Study, plan: Plan, settings: Settings) -> List<RangeTrials> {
+  run_trials(study, plan.closed(study.assumptions.corridors), settings)
 }
 
 fn names(plan: Plan, corridors: [Corridor]) -> List<Text> {

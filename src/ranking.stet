@@ -44,6 +44,10 @@ pub fn rank(baseline: [Int], scores: [List<Int>], maps: Int) -> List<Ranked> {
 
   // Each choice is listed once, in the order of their mean effects.
   claim result.size == scores.size
+  claim every choice in 0..scores.size {
+    any entry in result { entry.choice == choice }
+  }
+
   claim every below, lower in result {
     lower.choice < scores.size and every above in 0..below {
       result[above].choice != lower.choice and not result[above].effect.mean < lower.effect.mean
@@ -155,6 +159,7 @@ fn apart_below(order: [Size], is_apart: [Bool], at: Size) -> List<Size> {
 fn largest_first(effects: [Difference]) -> List<Size> {
   claim result.size == effects.size
   claim every at in result { at < effects.size }
+  claim every at in 0..effects.size { result.has(at) }
   claim every below, at in result {
     every above in 0..below {
       result[above] != at and not effects[result[above]].mean < effects[at].mean
