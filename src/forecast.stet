@@ -86,11 +86,7 @@ pub fn run(study: Study, settings: Settings) -> Forecast uses nothing {
   scores = closed.map(trials => harms(trials, settings))
   ranked = ranking.rank(harms(open, settings), scores, corridors.size + 1)
 
-  prove every one in 0..corridors.size {
-    scores[one] == harms(run_trials(study, [one], settings), settings)
-  }
-
-  prove harms(open, settings) == harms(run_trials(study, [], settings), settings)
+  // These steps carry the ranking's ties from the corridors' positions over to their names.
   prove every one in 0..corridors.size {
     every other in 0..corridors.size {
       if ranking.can_separate(
@@ -104,7 +100,6 @@ pub fn run(study: Study, settings: Settings) -> Forecast uses nothing {
     }
   }
 
-  // This step carries the ranking's ties from the corridors' positions over to their names.
   prove every below, lower in ranked {
     every above in 0..below {
       upper = ranked[above]

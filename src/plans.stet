@@ -53,7 +53,7 @@ pub fn within(budget: Cost, corridors: [Corridor]) -> List<Plan> {
   claim if succeeds { result.size > 0 and result[0].protected.is_empty() }
 
   // It refuses just when there are more than 256.
-  claim if succeeds { 1 <= result.size <= 256 }
+  claim if succeeds { result.size <= 256 }
   claim if fails {
     any plans: List<Plan> {
       plans.size > 256 and are_different_plans(plans, corridors, budget)
@@ -72,6 +72,8 @@ pub fn within(budget: Cost, corridors: [Corridor]) -> List<Plan> {
     if corridor.safe { continue }
     spec earlier = plans
     plans += adding(at, corridor.cost, plans, budget)
+
+    // Any plan that ends with this corridor is an earlier one with it added.
     prove every chosen: List<Size> {
       if is_plan(chosen, corridors, budget) and is_before(chosen, at + 1) { lists(plans, chosen) }
     } by {
@@ -90,11 +92,7 @@ pub fn within(budget: Cost, corridors: [Corridor]) -> List<Plan> {
     if plans.size > most_plans { fail TooMany {} }
   }
 
-  prove lists(plans, [])
   sorted = plans.sorted_by(plan => (plan.cost, plan.protected.size, plan.protected[..]))
-  prove any plan in sorted { plan.protected.size == 0 and plan.cost == 0 }
-  prove every plan in sorted { plan.cost >= 0 }
-  prove every plan in sorted { sorted[0].cost <= plan.cost }
   prove every plan in sorted {
     sorted[0].cost < plan.cost or sorted[0].protected.size <= plan.protected.size
   }

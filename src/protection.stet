@@ -90,7 +90,7 @@ pub fn run(study: Study, budget: Cost, settings: Settings) -> Protection uses no
     }
   }
 
-  // Plans whose futures can't be separated are reported as tied, and neither beats the other.
+  // Plans whose futures can't be separated are reported as tied.
   claim if succeeds {
     allowed = plans.within(budget, study.assumptions.corridors)
     every below, lower in result.plans {
@@ -102,6 +102,7 @@ pub fn run(study: Study, budget: Cost, settings: Settings) -> Protection uses no
     }
   }
 
+  // Nor does one of them beat the other.
   claim if succeeds {
     allowed = plans.within(budget, study.assumptions.corridors)
     every below, lower in result.plans {
@@ -130,8 +131,8 @@ pub fn run(study: Study, budget: Cost, settings: Settings) -> Protection uses no
     ranges: changes(trials[0], trials[entry.choice], allowed.size),
   })
 
+  // These steps carry the ranking's ties from the plans' positions over to their names.
   prove every at, listed in ranked_plans { reports(listed, allowed[ranked[at].choice], study) }
-  prove every at, plan in allowed { scores[at] == score(play(study, plan, settings), settings) }
   prove every below, lower in ranked {
     every above in 0..below {
       if ranking.can_separate(
@@ -148,22 +149,7 @@ pub fn run(study: Study, budget: Cost, settings: Settings) -> Protection uses no
   prove every below, lower in ranked_plans {
     every above in 0..below {
       upper = ranked_plans[above]
-      upper.rank == lower.rank or futures_separate(study, settings, allowed, upper, lower)
-    }
-  }
-
-  prove every below, lower in ranked_plans {
-    every above in 0..below {
-      upper = ranked_plans[above]
       if upper.rank == lower.rank { upper.is_tied and lower.is_tied }
-    }
-  }
-
-  prove every below, lower in ranked_plans {
-    if lower.is_beaten {
-      any above in 0..below {
-        futures_separate(study, settings, allowed, ranked_plans[above], lower)
-      }
     }
   }
 
