@@ -54,3 +54,17 @@ for reported in forecast["ranges"]:
     # A range has prey for 36 territories, and some ground is left over between them.
     assert 25 <= reported["territories"] <= 36, reported
     assert reported["summary"]["account"]["arrivals"] > 0, reported
+
+# With all but two passes safe, a budget of 1 gives plans that lose one or both of them.
+for corridor in study["corridors"][2:]:
+    corridor["safe"] = True
+with open("country/study.json", "w") as file:
+    json.dump(study, file)
+
+command = [os.environ["PROGRAM"], "protect", "country", "--budget", "1", "--futures", "8", "--json"]
+protection = json.loads(subprocess.check_output(command))
+plans = {tuple(plan["corridors"]): plan for plan in protection["plans"]}
+assert set(plans) == {(), ("Pass 1",), ("Pass 2",)}
+[closure] = [closure for closure in forecast["closures"] if closure["corridor"] == "Pass 2"]
+for protected, closed in zip(plans[("Pass 1",)]["ranges"], closure["ranges"], strict=True):
+    assert protected["summary"] == closed["summary"]

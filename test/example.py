@@ -50,3 +50,11 @@ forecast = json.loads(run("rank", "--futures", "3", "--seed", "9", "--json"))
 check_ledgers(forecast["ranges"], "--seed", "9")
 for closure in forecast["closures"]:
     check_ledgers(closure["ranges"], "--seed", "9", "--close", closure["corridor"])
+
+# A plan's futures are those of ledger with the other corridors closed, in any order.
+protection = json.loads(run("protect", "--budget", "2", "--futures", "3", "--seed", "9", "--json"))
+assert len(protection["plans"]) == 16
+corridors = [closure["corridor"] for closure in forecast["closures"]]
+for plan in protection["plans"]:
+    closing = [f"--close={name}" for name in corridors if name not in plan["corridors"]]
+    check_ledgers(plan["ranges"], "--seed", "9", *closing)

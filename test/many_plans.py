@@ -42,8 +42,8 @@ with open("pairs/study.json", "w") as file:
 # half a minute when that counted every way of signing the differences.
 for budget, futures in [(4, 20), (8, 20), (8, 200)]:
     options = ["--budget", str(budget), "--futures", str(futures), "--years", "5", "--json"]
-    printed = subprocess.check_output([os.environ["PROGRAM"], "protect", "pairs", *options], timeout=20)
-    plans = json.loads(printed)["plans"]
+    command = [os.environ["PROGRAM"], "protect", "pairs", *options]
+    plans = json.loads(subprocess.check_output(command, timeout=20))["plans"]
     expected = [plan for size in range(budget + 1) for plan in itertools.combinations(PASSES, size)]
     assert sorted(tuple(plan["corridors"]) for plan in plans) == sorted(expected)
 
