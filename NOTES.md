@@ -50,7 +50,7 @@ None.
   given twice is refused.
 - The changes to single ranges are tested for noise as a family of their own, apart from the
   ranking. So a range can change clearly while the corridor's whole harm is within noise.
+- A cost or a budget is written in digits alone, so 2.0 and 1e3 are refused.
 - A corridor that costs 0 is still a choice: plans are listed both with it and without it.
-- A safe corridor is in no plan, and its cost is never counted.
 - Too many plans are refused as soon as study.json is read, so before any warning or mistake in the
   grids is reported.

@@ -1,7 +1,8 @@
 # Snow Leopard Range Futures
 
 Follows simulated snow leopards as they claim territories and disperse between mountain ranges, and
-ranks the corridors whose loss would most endanger small populations.
+ranks the corridors whose loss would most endanger small populations, and the sets of them that a
+budget could protect.
 
     stet build -o tmp/leopards
     tmp/leopards rank examples/five-ranges
@@ -23,10 +24,42 @@ each season's counts as CSV, the diary of all its cats, or the life of one:
     tmp/leopards follow examples/five-ranges --years 3
     tmp/leopards follow examples/five-ranges 104
 
+Give `--close` several times to close several corridors, whether or not they're safe.
+
 The example's map and rates are invented. It takes 5 seconds on four cores, and a map the size of
 Kyrgyzstan, in 1 km cells with eight corridors, about 3½ minutes and 170 MB. Every future is kept
 until the end, which for the example is about 1 GB a million. A study that can't be read or is wrong
 exits with 1, and a wrong command line with 2.
+
+## Choosing what a budget protects
+`rank` closes one corridor at a time, so passes that stand in for each other look cheap to lose.
+`protect` takes the same options and a budget, and plays the same futures under every **plan**: each
+set of corridors that aren't safe, and whose costs fit the budget. A plan's own corridors and the
+safe ones stay open, and all the others are closed together.
+
+    tmp/leopards protect examples/five-ranges --budget 2
+
+The example's corridors cost 1 each, which gives 16 plans:
+
+    Rank       Protect                       Cost   Saved  Noise  Effect        Beaten
+    1          Juniper Gap + Marmot Pass        2  +19.32  ±3.22  helps         no
+    2 (tied)   Juniper Gap + Shepherd's Col     2  +16.58  ±2.79  helps         yes
+    2 (tied)   Eagle Pass + Juniper Gap         2  +16.11  ±2.83  helps         yes
+    …
+    15 (tied)  Ibex Saddle                      1   +0.90  ±1.51  within noise  yes
+    15 (tied)  (nothing)                        0    0.00  ±0.00  within noise  yes
+
+    Keeping every corridor open saves +27.99 ±4.19.
+    In every unbeaten plan: Juniper Gap, Marmot Pass
+
+A last table shows the ranges that each unbeaten plan clearly changes. To look inside a plan, give
+`ledger` or `follow` a `--close` for each corridor that it loses.
+
+**A corridor that's neither safe nor protected is assumed to be lost at once, and a protected one to
+be kept for good.** So a plan saves less than is shown if the others would in fact have lasted.
+
+A plan takes about as long as one closure does in `rank`, so those 16 take about 17 seconds. More
+than 256 plans are refused, with exit 2: lower the budget, or mark more corridors as safe.
 
 ## Reading the report
 - A range's **territories** are the fewest that it has in any of the eight layouts (see The model),
@@ -37,11 +70,32 @@ exits with 1, and a wrong command line with 2.
   ranges. Large ranges seldom lose their last pair, so the small ones decide it.
 - **Noise** is the largest harm that chance could plausibly give, by a paired sign-flip test at 5%
   with Bonferroni's correction. A harm is clear only if it's larger, and more futures shrink it. The
-  test is exact when 20 or fewer futures differ, and takes its normal form when more do. It doesn't
-  measure errors in your inputs. In particular, a small change in prey can still redraw a small
-  range's territories, and noise doesn't measure that.
+  test is exact when 20 or fewer futures differ, and takes its normal form when more do. Just above
+  20 it's a little generous: if 21 differ equally and 15 agree, a lone corridor gets "loss harms",
+  which chance does about one time in 13. Noise doesn't measure errors in your inputs. In
+  particular, a small change in prey can still redraw a small range's territories.
 - A corridor ranks above another only if their difference passes that test too. Otherwise they're
   **tied**, along with any that lie between them.
+- What a plan has **saved** is the empty plan's mean pairless years less its own, over all ranges.
+  Equal plans are listed by lower cost, then fewer corridors, then the study's earliest corridor.
+- Plans are ranked and tied as corridors are, with the empty plan as the baseline. The 5% is divided
+  by the number of pairs of plans, so more plans need more futures. For single ranges, it's divided
+  by the number of ranges times the number of plans that aren't empty.
+- A plan is **beaten** if one that saves more is separated from it, even where a chain of ties gives
+  them one rank.
+
+`protect --json` gives every figure. Each `saved_years…` has a `mean` and its `noise`, and is clear
+if the mean is further from 0 than that.
+
+| Key | Meaning |
+|-|-|
+| `settings`, `budget` | the run's `futures`, `years` and `seed`, and its budget |
+| `safe`, `in_every_unbeaten_plan` | the names of those corridors |
+| `saved_years_with_all_open` | what keeping every corridor open saves |
+| `plans` | in the table's order, each one's `corridors`, `cost`, `rank`, `is_tied`, `is_beaten`, `saved_years` and `ranges` |
+| a plan's `ranges` | every range's `name`, `saved_years` and `summary` |
+| a range's `summary` | its `mean_pairless_years`, and its totals over all futures: `futures_emptied`, `emptyings`, `futures_resettled`, `resettlements`, `futures_ending_pairless` and `account` |
+| a summary's `account` | its cats: `opening`, `births`, `deaths`, `arrivals`, `departures` and `closing` |
 
 ## Writing a study
 A study is a folder like [examples/five-ranges](examples/five-ranges). Its five ESRI ASCII grids,
@@ -63,6 +117,8 @@ litter, and only a solid one, of 1, does. study.json has the rest:
 |-|-|-|
 | `ranges` | each one's `id`, `name`, and the adult `females` and `males` that it starts with | |
 | `corridors` | each one's `id` and `name` | |
+| a corridor's `cost` | for `protect`, what it takes from the budget: like that, a whole number from 0 to 1,000,000,000 | 1 |
+| a corridor's `safe` | for `protect`, `true` if it stays open under every plan, at no cost | `false` |
 | `rates.birth` | the yearly chance of a litter, for a female who can breed and has no cubs | |
 | `rates.litter_size` | the mean litter, from 1 to 5 | |
 | `rates.cub_survival`, `wanderer_survival`, `resident_survival` | the yearly survival of cats with their mother, without a territory, and with one | |
@@ -111,7 +167,8 @@ These are proved for every run that finishes. It isn't proved that none crashes.
   arrivals as departures. Looking up which range a cat's cell is in, and booking each change under
   the right heading, are only tested.
 - Each range's totals in `rank`'s report reconcile, with all corridors open and with each one
-  closed. That they add up the right futures is only tested.
+  closed, and so do those in `protect`'s under every plan. That they add up the right futures is
+  only tested.
 
 **Breeding and territories**
 - A cub is born only to an adult female with a territory, when an adult male holds one that's listed
@@ -138,15 +195,28 @@ These are proved for every run that finishes. It isn't proved that none crashes.
   futures or fewer. A new rank begins wherever all those above are separated from all those below.
   That the report keeps this order and adds no ties is only tested.
 
-**Barriers**
-- No walk leads out of an area that solid barriers, the closed corridor and the map's edges wall in,
-  even where a wall only meets at its corners. That cats move in no other way is only tested.
+**Plans**
+- Every plan within the budget is reported exactly once, with its cost, and none that exceeds it.
+  Listing them is refused just when there are more than 256.
+- A plan closes just the corridors that are neither safe nor its own.
+- If the noise test, with its correction, doesn't separate two plans' futures, the report gives them
+  the same rank and marks both as tied. A plan is marked as beaten only if the test separates it
+  from one that's listed above it.
+- Plans go through the ranking that corridors do, which also marks every such plan as beaten. What
+  it's given as a plan's saving, the order of equal plans, the changes to single ranges and the two
+  lines below the table are only tested.
 
-The compiler also checks that a forecast uses no clock, and no randomness but its seed's.
+**Barriers**
+- No walk leads out of an area that solid barriers, the closed corridors and the map's edges wall
+  in, even where a wall only meets at its corners. That cats move in no other way is only tested.
+
+The compiler also checks that `rank`'s and `protect`'s figures use no clock, and no randomness but
+the seed's.
 
 Only tested, besides: reading a study; dividing it into territories; the warning of large cells; the
 rates, litters, ages and lengths of walks; that closing a corridor which no cat can reach changes
-nothing; and printing the text, JSON, ledger and diary. src/audit.tests replays futures on generated
-maps with its own books and distances, and checks both what happened and what had to.
-src/forecast.tests works out a forecast's totals, harms and noise again, the plain way, and
-src/territories.tests does the same for territories.
+nothing; that a future doesn't depend on the corridors' order, their costs or the command; and
+printing the text, JSON, ledger and diary. src/audit.tests replays futures on generated maps with
+its own books and distances, and checks both what happened and what had to. src/forecast.tests works
+out a forecast's totals, harms and noise again, the plain way. src/protection.tests does the same
+for plans, and src/territories.tests for territories.
