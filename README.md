@@ -73,7 +73,8 @@ than 256 plans are refused, with exit 2: lower the budget, or mark more corridor
   test is exact when 20 or fewer futures differ, and takes its normal form when more do. Just above
   20 it's a little generous: if 21 differ equally and 15 agree, a lone corridor gets "loss harms",
   which chance does about one time in 13. Noise doesn't measure errors in your inputs. In
-  particular, a small change in prey can still redraw a small range's territories.
+  particular, a small change in prey can still redraw a small range's territories, and noise doesn't
+  measure that.
 - A corridor ranks above another only if their difference passes that test too. Otherwise they're
   **tied**, along with any that lie between them.
 - What a plan has **saved** is the empty plan's mean pairless years less its own, over all ranges.
