@@ -1,7 +1,10 @@
 # Notes
 
 ## Open questions
-None.
+- What should become of a wanderer that's inside a corridor as it closes? The ticket doesn't say. By
+  rule 5 it can't enter a closed cell, so for now it may step onto open ground next to it, on either
+  side, and if there's none it stays where it is until it dies. Letting it walk out instead would
+  need an exception to rule 5.
 
 ## Rules that must always hold
 1. Every range's count reconciles exactly with its births, deaths, arrivals and departures.
@@ -9,13 +12,17 @@ None.
 3. Corridors whose effects can't be separated from trial noise are reported as tied, however few
    futures differ. So are such plans, and neither beats the other.
 4. No two females, and no two males, ever hold the same territory.
-5. No cat walks or mates through a solid barrier or any closed corridor.
+5. No cat walks or mates through a solid barrier or any closed corridor. A corridor that's lost is
+   closed from the start of its `lost_in_year`, and stays closed.
 6. The same study and seed give the same report, and closing a corridor that no cat can reach
    changes nothing.
 7. Mirroring a map, or turning it by right angles, gives the same eight layouts, mirrored or turned.
 8. Every plan within the budget is listed exactly once, and none that exceeds it.
 9. For one study and seed, a future depends on which corridors are closed, but never on their order,
    their costs or the command.
+10. Until a corridor's year comes, a future with it closed is the same, cat for cat, as with it open.
+11. A study that gives no year above 1 gets exactly the answers that it got before corridors had
+    years.
 
 ## Other rules that a user would notice
 - A season has births, then deaths, then cubs leaving, then walks. Older wanderers walk first.
@@ -50,7 +57,9 @@ None.
   given twice is refused.
 - The changes to single ranges are tested for noise as a family of their own, apart from the
   ranking. So a range can change clearly while the corridor's whole harm is within noise.
-- A cost or a budget is written in digits alone, so 2.0 and 1e3 are refused.
+- A cost, a budget or a `lost_in_year` is written in digits alone, so 2.0 and 1e3 are refused.
+- "Lost later, if closed" writes a year without commas, as the ledger and the diary do.
+- Cubs that were born before a corridor closed live on, even if it parts their parents.
 - A corridor that costs 0 is still a choice: plans are listed both with it and without it.
 - Too many plans are refused as soon as study.json is read, so before any warning or mistake in the
   grids is reported.
