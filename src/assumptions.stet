@@ -28,8 +28,19 @@ pub data Range { id: Code, name: Name, females: Size, males: Size }
 // A corridor's cost, or a budget, in whatever unit the researchers choose.
 pub type Cost = Int where 0 <= it <= 1_000_000_000
 
-// A safe corridor stays open without being paid for.
-pub data Corridor { id: Code, name: Name, cost: Cost = 1, safe: Bool = false }
+pub const latest_year = 1_000_000_000
+
+// A future begins with year 1.
+pub type Year = Int where 1 <= it <= latest_year
+
+// A safe corridor stays open without being paid for. One that's lost closes as its year begins.
+pub data Corridor {
+  id: Code,
+  name: Name,
+  cost: Cost = 1,
+  safe: Bool = false,
+  lost_in_year: Year = 1,
+}
 
 // A number that's only known to lie between two bounds.
 pub data Uncertain { low: F64, high: F64 } where low <= high, "low can't be above high"

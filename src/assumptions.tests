@@ -66,6 +66,30 @@ test "safe is true or false, and nothing else" {
   expect refusal(`"Ford"`, `"Ford", "safe": ` + safe).starts_with(`"corridors[1].safe": `)
 }
 
+test "a corridor is lost in year 1, unless it says otherwise" {
+  year = each(1, 2, 1_000_000_000)
+  corridors = parse(sample.replace(`"Ford"`, `"Ford", "lost_in_year": ` + "{year}")).corridors
+  expect corridors.map(corridor => corridor.lost_in_year) == [1, year]
+}
+
+test "any other year is refused by its key" {
+  year = each(
+    "0",
+    "-1",
+    "1000000001",
+    "99999999999999999999",
+    "1.5",
+    "2.0",
+    "1e3",
+    `"2"`,
+    "true",
+    "null",
+    "[1]",
+  )
+  expect refusal(`"Ford"`, `"Ford", "lost_in_year": ` + year)
+    .starts_with(`"corridors[1].lost_in_year": `)
+}
+
 test "ids and names can't repeat" {
   expect refusal(`"id": 2`, `"id": 1`) == "two ranges have the id 1"
   expect refusal("East", "Ала-Тоо") == "two ranges have the name Ала-Тоо"

@@ -401,9 +401,9 @@ test "costs and safety change no report of rank, ledger or follow" with scenario
   })
 }
 
-test "every command refuses a wrong cost or safety, by its key" with scenarios {
+test "every command refuses a wrong cost, safety or year, by its key" with scenarios {
   command = each("rank strip", "protect strip --budget 2", "ledger strip", "follow strip")
-  (key, value) = each(("cost", "-1"), ("safe", "1"))
+  (key, value) = each(("cost", "-1"), ("safe", "1"), ("lost_in_year", "0"))
   with_study(() => {
     wrong = strip_files()["study.json"].replace(`"Pass"`, "\"Pass\", \"{key}\": {value}")
     write_file("strip/study.json", wrong)
