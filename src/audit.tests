@@ -1,12 +1,12 @@
 // Replays futures on generated maps from their events alone, and holds them to the rules. The audit
 // keeps its own cats and measures its own distances, so it shares no reasoning with the simulation.
 import random
-import ./assumptions { Movement }
+import ./assumptions { Movement, Year }
 import ./cats { CatId, Sex }
 import ./future { Event, Future, Happening, World }
 import ./outcomes { Standing }
 import ./population { Account }
-import ./sketches { sketched_study, steady_rates }
+import ./sketches { lost_in, sketched_study, steady_rates }
 import ./study { Study }
 
 const width = 6
@@ -25,11 +25,12 @@ fn random_map(seed: u16) -> Text {
   "{marks}BB"
 }
 
-// The walking distance in km between every two cells, by Floyd and Warshall's method.
+// The walking distance in km between every two cells, by Floyd and Warshall's method. No step ends
+// on a wall, but one may begin there, since a corridor can close with a cat in it.
 fn distances(is_wall: [Bool]) -> List<List<F64>> {
   var km = List.filled_by(cell_count, from => List.filled_by(cell_count, to => {
     (across, down) = (to % width - from % width, to / width - from / width)
-    is_blocked = is_wall[from] or is_wall[to] or (is_wall[from + across] and is_wall[to - across])
+    is_blocked = is_wall[to] or (is_wall[from + across] and is_wall[to - across])
     if is_blocked or across.abs() > 1 or down.abs() > 1 { return F64.infinity() }
     10.0 * F64(across * across + down * down).sqrt()
   }))
@@ -52,13 +53,22 @@ fn Tracked.is_wanderer(self) -> Bool { @mother is none and @territory is none }
 
 type Audit {
   marks: Text,
-  km: List<List<F64>>,
+  km: List<List<F64>> = [],
   cores: List<Size>,
   movement: Movement,
   living: Map<CatId, Tracked> = Map(),
 }
 
 fn Audit.place(self, cell: Int) -> Int { "ab".bytes.find(@marks[cell].lower_ascii()) else 2 }
+
+// `closing_years` has the year in which each corridor closes, if it does.
+fn Audit.begin_year(edit self, year: Int, closing_years: [Int?]) {
+  if year > 1 and not closing_years.has(year) { return }
+  @km = distances(@marks.bytes.map(mark => {
+    mark == '#'
+      or ("01".bytes.find(mark) is some(at) and closing_years[at] is some(lost) and lost <= year)
+  }))
+}
 
 fn Audit.heads(self, place: Int) -> Int { @living.count((_, cat) => @place(cat.cell) == place) }
 
@@ -210,29 +220,36 @@ fn check_outcome(reported: outcomes.Outcome, standings: [Standing], seasons: [Ac
   expect reported.resettlements == turns[1..].count(turn => turn == :breeding)
 }
 
+// Some of these fall after the audit's 20 years.
+fn random_years(seed: u16) -> List<Year> {
+  var rng = random.stream(seed, 2)
+  [rng.between(1, 22), rng.between(1, 22)]
+}
+
 test "every season of a future keeps the rules" (seed: u16, closes_0: Bool, closes_1: Bool) {
   marks = random_map(seed)
   movement = each(Movement {}, random_movement(seed))
-  study = study_of(marks, movement)
+  years = each(List.filled(2, Year(1)), random_years(seed))
+  study = lost_in(study_of(marks, movement), years)
   var closed = List<Size>()
   if closes_1 and marks.has('1') { closed.push(1) }
   if closes_0 and marks.has('0') { closed.push(0) }
-  world = World.new(study, closed)
+  world = World.new(study, closed, 20)
   number = 1 + Int(seed) % 8
+  closing_years: List<Int?> = List.filled_by(2, at => if closed.has(at) { years[at] } else { none })
   var audit = Audit {
     marks,
-    km: distances(marks.bytes.map(mark => {
-      mark == '#' or (closes_0 and mark == '0') or (closes_1 and mark == '1')
-    })),
     cores: study.layouts[number - 1].all.map(territory => territory.core),
     movement,
   }
 
+  audit.begin_year(1, closing_years)
   var played = Future.new(world, seed, number)
   _ = audit.replay(played.events, 0)
   var standings = List<List<Standing>>(), seasons = List<List<Account>>()
   standings.push(List.filled_by(2, range => audit.standing(range, 0)))
   for now in 0..80 {
+    if now % 4 == 0 { audit.begin_year(now / 4 + 1, closing_years) }
     played.pass_season(world)
     check_order(played.events)
     audit.check_litters(played.events, now)

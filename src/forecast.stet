@@ -138,7 +138,7 @@ pub fn run_trials(study: Study, closed: [Size], settings: Settings) -> List<Rang
   claim result.size == study.assumptions.ranges.size
   claim every range in result { range.summary.account.reconciles() }
 
-  world = World.new(study, closed)
+  world = World.new(study, closed, settings.years)
   futures = parallel.filled_by(settings.futures, at => {
     outcomes.play(world, settings.seed, at + 1, settings.years * seasons_per_year)
   })

@@ -1,7 +1,7 @@
 // Plays out one future, season by season.
 import parallel
 import random { Rng }
-import ./assumptions { Rates, largest_litter }
+import ./assumptions { Rates, Year, largest_litter, latest_year }
 import ./cats { Cat, CatId, Sex, Spot, Time, seasons_per_year }
 import ./layouts { LayoutId }
 import ./pairs { Pair }
@@ -11,27 +11,55 @@ import ./terrain { Cell }
 import ./territories { Reach, TerritoryId }
 import ./walking { Footing, Gait }
 
-// A study with any number of its corridors closed.
-pub type World {
-  pub readonly study: read Study,
+// Where cats can walk and find mates, from the start of a year until the next corridor closes.
+pub type Era {
+  first_year: Year,
   footing: Footing,
   pub readonly reach: List<Reach>,  // By layout.
 }
 
-pub fn World.new(study: Study, closed: [Size]) -> World {
-  // Cats walk on the study's own map, with every cell of the closed corridors walled off and no
-  // other.
-  claim result.footing.land.extent.columns == study.land.extent.columns
-  claim result.footing.land.cells.size == study.land.cells.size
-  claim every cell, ground in study.land.cells {
-    is_closed = ground.corridor is some(corridor) and closed.has(corridor)
-    result.footing.land.is_passable(cell) == (study.land.is_passable(cell) and not is_closed)
-  }
-
+fn Era.new(study: Study, lost: [Size], first_year: Year) -> Era {
+  closed = lost.filter(at => study.assumptions.corridors[at].lost_in_year <= first_year)
   land = study.land.closing(closed)
   reach_km = study.assumptions.movement.mate_reach_km
   reach = parallel.map(study.layouts, layout => layout.reach(land, reach_km))
-  World { study, footing: Footing.new(land), reach }
+  Era { first_year, footing: Footing.new(land), reach }
+}
+
+// A study in which any number of its corridors are lost, each in its own year.
+pub type World {
+  pub readonly study: read Study,
+  eras: List<Era>,  // Earliest first.
+}
+
+// Each era has its own copy of the map, so none is made that would begin after `last_year`.
+pub fn World.new(study: Study, lost: [Size], last_year: Year = latest_year) -> World {
+  // In every season, cats walk on the study's own map, with every cell of the lost corridors whose
+  // years have come walled off, and no other.
+  claim every now in 0..last_year * seasons_per_year {
+    land = result.era(now).footing.land
+    land.extent.columns == study.land.extent.columns
+      and land.cells.size == study.land.cells.size
+      and every cell, ground in study.land.cells {
+        is_closed = ground.corridor is some(corridor)
+          and lost.has(corridor)
+          and now >= (study.assumptions.corridors[corridor].lost_in_year - 1) * 4
+        land.is_passable(cell) == (study.land.is_passable(cell) and not is_closed)
+      }
+  }
+
+  var first_years: List<Year> = [1]
+  for at in lost {
+    year = study.assumptions.corridors[at].lost_in_year
+    if year <= last_year { first_years.push_unique(year) }
+  }
+
+  World { study, eras: first_years.sorted().map(year => Era.new(study, lost, year)) }
+}
+
+// The era that this season is in.
+pub fn World.era(self, now: Time) -> read Era {
+  @eras.last_where(era => era.first_year <= cats.year_of(now)) else panic("an era begins in year 1")
 }
 
 fn World.spot(self, cell: Cell) -> Spot { Spot { cell, place: @study.land.cells[cell].place } }
@@ -115,31 +143,32 @@ pub fn Future.pass_season(edit self, world: World) {
 
   @events.clear()
   @population.begin_period()
-  if cats.season_of(@now) == :spring { @breed(world) }
+  era = world.era(@now)
+  if cats.season_of(@now) == :spring { @breed(era) }
   dead = @take_toll()
   @part_families(dead)
-  @disperse(world)
+  @disperse(world, era)
   @now += 1
 }
 
-pub fn Future.pairs(self, world: World) -> List<Pair> {
-  pairs.find(@population.cats, world.reach[@layout], @now)
+pub fn Future.pairs(self, era: Era) -> List<Pair> {
+  pairs.find(@population.cats, era.reach[@layout], @now)
 }
 
-fn Future.breed(edit self, world: World) {
+fn Future.breed(edit self, era: Era) {
   var raising_cubs = Set<CatId>()
   for cat in @population.cats {
     if cat.role is :cub(mother) { raising_cubs.add(mother) }
   }
 
-  for pair in @pairs(world) {
+  for pair in @pairs(era) {
     mother = @population.cats[pair.female]
     var luck = mother.luck(:breeding, @now)
     if raising_cubs.has(mother.id) or not luck.chance(@rates.birth) { continue }
 
     for _ in 0..litter_size(@rates.litter_size, edit luck) {
       sex: Sex = if luck.chance(0.5) { :female } else { :male }
-      cub = @population.give_birth(pair, world.reach[@layout], @now, sex, luck.next())
+      cub = @population.give_birth(pair, era.reach[@layout], @now, sex, luck.next())
       @events.push(event(cub, :born(mother.id, @population.cats[pair.male].id)))
     }
   }
@@ -198,7 +227,7 @@ fn Future.part_families(edit self, dead: Set<CatId>) {
   }
 }
 
-fn Future.disperse(edit self, world: World) {
+fn Future.disperse(edit self, world: World, era: Era) {
   movement = world.study.assumptions.movement
   for at in 0..@population.cats.size {
     cat = @population.cats[at]
@@ -211,7 +240,7 @@ fn Future.disperse(edit self, world: World) {
 
     gait = Gait { km, straight_km: movement.straight_km }
     var luck = cat.luck(:walking, @now)
-    end = world.footing.walk(cat.spot.cell, gait, edit luck, cell => {
+    end = era.footing.walk(cat.spot.cell, gait, edit luck, cell => {
       @vacancy(world, cell, cat.sex) is not none
     })
 

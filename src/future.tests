@@ -1,5 +1,5 @@
 import ./assumptions { Movement, Uncertain, UncertainRates }
-import ./sketches { exactly, sketched_study, steady_rates }
+import ./sketches { exactly, lost_in, sketched_study, steady_rates }
 
 // Returns the season of each event that `is_wanted` accepts.
 fn times(study: Study, seasons: Int, is_wanted: fn(Happening) -> Bool) -> List<Time> {
@@ -163,6 +163,39 @@ test "a future starts the same whatever is closed, and unlike any other seed's o
   }
 
   expect birth_rates.size == 25
+}
+
+test "until a corridor's year comes, a future is the same as with it open" (seed: Int) {
+  var rng = random.new(seed)
+  years: List<Year> = [rng.between(1, 12), rng.between(1, 12)]
+  study = lost_in(
+    sketched_study(["BB00AAA1C", "BB00AAA1C"], [(4, 3), (1, 1), (1, 0)], steady_rates(3.0, 0.9)),
+    years,
+  )
+
+  others: List<Size> = each([], [1])
+  (kept, lost) = (World.new(study, others), World.new(study, others + [0]))
+  var open = Future.new(kept, seed, 1), closed = Future.new(lost, seed, 1)
+  for _ in 0..(years[0] - 1) * 4 {
+    open.pass_season(kept)
+    closed.pass_season(lost)
+    expect open == closed
+  }
+}
+
+test "a wanderer in a corridor as it closes can only step onto open ground that's next to it" {
+  // Five cubs walk into the corridor in the last season before it closes.
+  (caught, end) = each((1, 0), (2, 2), (3, 4))
+  km = 10.0 * F64(caught)
+  movement = Movement { female_walk_km: km, male_walk_km: km, straight_km: 1e9 }
+  study = lost_in(sketched_study(["A000."], [(1, 1)], steady_rates(5.0, 1.0), movement), [3])
+  world = World.new(study, [0])
+  var future = Future.new(world, 1, 1)
+  for _ in 0..8 { future.pass_season(world) }
+  expect future.population.cats[2..].map(cat => cat.spot.cell) == List.filled(5, caught)
+
+  for _ in 0..4 { future.pass_season(world) }
+  expect future.population.cats[2..7].map(cat => cat.spot.cell) == List.filled(5, end)
 }
 
 test "the first adults' territories are drawn anew for each future" {

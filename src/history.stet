@@ -12,7 +12,7 @@ pub data Choice { seed: Int, number: Count, years: Count, closed: List<Size> }
 
 // Writes a CSV row for each place in each season.
 pub fn ledger<E>(study: Study, choice: Choice, write: fn(Str) fails E) {
-  world = World.new(study, choice.closed)
+  world = World.new(study, choice.closed, choice.years)
   var played = Future.new(world, choice.seed, choice.number)
   var rows = csv.Writer.for_people(',', line_ending: :lf)
   rows.write_row([
@@ -33,7 +33,7 @@ pub data NoSuchCat { id: CatId }
 
 // Writes a line for each event, or for each in the life of `only`, which includes its cubs' births.
 pub fn diary<E>(study: Study, choice: Choice, only: CatId?, write: fn(Str) fails E) {
-  world = World.new(study, choice.closed)
+  world = World.new(study, choice.closed, choice.years)
   var played = Future.new(world, choice.seed, choice.number)
   write(diary_lines(study, "Start", played.events, only))
   for now in 0..choice.years * seasons_per_year {

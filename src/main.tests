@@ -303,6 +303,7 @@ fn write_sketch(
   corridors: [Corridor],
   mate_reach_km: F64,
   rates: UncertainRates = childless,
+  movement: Movement = Movement {},
 ) {
   land = sketch(rows)
   write_layer("habitat", land, ground => ground.habitat)
@@ -314,7 +315,7 @@ fn write_sketch(
     ranges: numbered(ranges),
     corridors,
     rates,
-    movement: Movement { mate_reach_km },
+    movement: Movement { ..movement, mate_reach_km },
   }))
 }
 
@@ -649,5 +650,52 @@ test "protect gives the same figures as JSON, under the keys in README.md" with 
     spur = printed.at("plans").item(2).at("ranges").item(2)
     expect spur.at("name").text() == "Spur" and spur.at("saved_years").at("mean").float() == 0.0
     expect spur.at("summary").at("account").at("closing").int() == 16
+  })
+}
+
+fn lost_in(id: Int, name: Str, year: Int) -> Corridor { Corridor { id, name, lost_in_year: year } }
+
+// West's female has a cub in year 1, and another in year 3 if she can still reach Main's male.
+fn write_ford(year: Int) {
+  write_sketch(
+    ["B0A"],
+    [("Main", 0, 1), ("West", 1, 0)],
+    [lost_in(1, "Ford", year)],
+    25.0,
+    steady_rates(1.0, 1.0),
+    Movement { female_walk_km: 0.0, male_walk_km: 0.0 },
+  )
+}
+
+test "--close closes a corridor before the births of its year" with scenarios {
+  (options, third_spring, count) = each(("--close Ford", "2,0,0,0,0,2", 2), ("", "2,1,0,0,0,3", 3))
+  with_study(() => {
+    write_ford(3)
+    var expected = "year,season,range,start,births,deaths,arrivals,departures,end\n"
+    for year in 1..=3 {
+      for season in ["spring", "summer", "autumn", "winter"] {
+        west: Text = match (year, season) {
+          (1, "spring") => "1,1,0,0,0,2"
+          (3, "spring") => third_spring
+          (3, _) => "{count},0,0,0,0,{count}"
+          else => "2,0,0,0,0,2"
+        }
+
+        expected.add("{year},{season},Main,1,0,0,0,0,1\n{year},{season},West,{west}\n")
+        expected.add("{year},{season},between ranges,0,0,0,0,0,0\n")
+      }
+    }
+
+    expect run_command("ledger study --years 3 {options}") == CommandResult { stdout: expected }
+    expect run_command("follow study --years 3 {options}").stdout.count("is born") == count - 1
+  })
+}
+
+test "a corridor whose year is after the run never closes" with scenarios {
+  command = each("ledger study --years 3", "follow study --years 3")
+  with_study(() => {
+    write_ford(each(4, 1_000_000_000))
+    open = run_command(command)
+    expect open.exit_code == 0 and run_command("{command} --close Ford") == open
   })
 }

@@ -1,5 +1,5 @@
 // What becomes of each range in one future.
-import ./future { Future, World }
+import ./future { Era, Future, World }
 import ./pairs { has_mate }
 import ./population { Account }
 
@@ -38,14 +38,14 @@ fn Outcome.observe(edit self, standing: Standing) {
 }
 
 // By place.
-fn standings(played: Future, world: World) -> List<Standing> {
+fn standings(played: Future, era: Era) -> List<Standing> {
   claim result.size == played.population.accounts.size
 
   // A place is breeding just when a female there has a mate, wherever he lives.
   claim every place, standing in result {
     (standing == :breeding) == any she in played.population.cats {
       she.spot.place == place
-        and has_mate(she, played.population.cats, world.reach[played.layout], played.now)
+        and has_mate(she, played.population.cats, era.reach[played.layout], played.now)
     }
   }
 
@@ -61,7 +61,7 @@ fn standings(played: Future, world: World) -> List<Standing> {
     if cat.role is :resident(_) { found[cat.spot.place] = :remnant }
   }
 
-  for pair in played.pairs(world) { found[living[pair.female].spot.place] = :breeding }
+  for pair in played.pairs(era) { found[living[pair.female].spot.place] = :breeding }
   found
 }
 
@@ -71,12 +71,12 @@ pub fn play(world: World, seed: Int, number: Int, seasons: Int) -> List<Outcome>
   claim every outcome in result { outcome.account.reconciles() }
 
   var played = Future.new(world, seed, number)
-  at_first = standings(played, world)
+  at_first = standings(played, world.era(0))
   var outcomes = List.filled_by(world.study.land.range_count, range => {
     Outcome.new(played.population.accounts[range], at_first[range])
   })
 
-  for _ in 0..seasons {
+  for now in 0..seasons {
     // The books so far close with the population's own, and so with a count of its heads.
     invariant outcomes.size <= played.population.accounts.size
       and every range, outcome in outcomes {
@@ -85,7 +85,9 @@ pub fn play(world: World, seed: Int, number: Int, seasons: Int) -> List<Outcome>
       }
 
     played.pass_season(world)
-    latest = standings(played, world)
+
+    // A corridor that closes next spring is still open as this winter ends.
+    latest = standings(played, world.era(now))
     for range, edit outcome in outcomes {
       outcome.account = outcome.account.followed_by(played.population.accounts[range])
       outcome.observe(latest[range])

@@ -1,4 +1,4 @@
-import ./sketches { sketched_study, steady_rates }
+import ./sketches { childless, lost_in, sketched_study, steady_rates }
 
 // Returns the emptyings, the resettlements and the seasons without a pair.
 fn tally(first: Standing, later: [Standing]) -> (Int, Int, Int) {
@@ -28,6 +28,11 @@ test "an empty range is resettled through a pass, unless that's closed" {
   expect (open.resettlements, open.pairless_seasons, open.standing) == (1, 11, :breeding)
   expect play(World.new(study, [0]), 1, 1, 16)[1]
     == Outcome { account: Account {}, standing: :vacant, is_empty: true, pairless_seasons: 16 }
+}
+
+test "a range is judged with a corridor open as the winter before its year ends" {
+  world = World.new(lost_in(sketched_study(["A0B"], [(1, 0), (0, 1)], childless), [3]), [0])
+  expect [8, 9, 16].map(seasons => play(world, 1, 1, seasons)[0].pairless_seasons) == [0, 1, 8]
 }
 
 test "a pair that spans two ranges counts for the female's" {

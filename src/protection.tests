@@ -1,9 +1,10 @@
 import random
+import ./assumptions { Year }
 import ./outcomes { Outcome }
 import ./reckoning {
   Correction, check_difference, check_summary, pairless_years, plain_difference, plain_futures,
 }
-import ./sketches { sketched_study, steady_rates }
+import ./sketches { lost_in, sketched_study, steady_rates }
 
 // Two passes stand in for each other between A and B, and one leads on to C.
 fn lively_study(rows: [Str] = ["B0AAA##", "##AAA2C", "B1AAA##"]) -> Study {
@@ -11,7 +12,7 @@ fn lively_study(rows: [Str] = ["B0AAA##", "##AAA2C", "B1AAA##"]) -> Study {
 }
 
 test "a plan that loses one corridor plays the futures that rank closes it in" {
-  study = lively_study()
+  study = lost_in(lively_study(), each([1, 1, 1], [5, 1, 3]))
   settings = Settings { futures: 16, years: 8, seed: 3 }
   found = run(study, 3, settings).plans
   ranked = forecast.run(study, settings)
@@ -27,12 +28,13 @@ test "a plan that loses one corridor plays the futures that rank closes it in" {
 
 test "the order of the study's corridors, and their costs, change no plan's figures" {
   settings = Settings { futures: 16, years: 8, seed: 3 }
-  var reversed = lively_study(["B2AAA##", "##AAA0C", "B1AAA##"])
+  years: List<Year> = each([1, 1, 1], [5, 2, 3])
+  var reversed = lost_in(lively_study(["B2AAA##", "##AAA0C", "B1AAA##"]), years)
   reversed.assumptions.corridors.reverse()
   for at, edit corridor in reversed.assumptions.corridors { corridor.cost = 10 * at }
 
   others = run(reversed, 30, settings).plans
-  for plan in run(lively_study(), 3, settings).plans {
+  for plan in run(lost_in(lively_study(), years), 3, settings).plans {
     other = others.first_where(other => other.corridors.reversed() == plan.corridors)
       else panic("a plan is missing")
     expect other == RankedPlan { ..plan, corridors: other.corridors, cost: other.cost }
@@ -126,11 +128,12 @@ fn check_every_figure(study: Study, budget: Cost, settings: Settings) {
   expect found.in_every_unbeaten_plan == common
 }
 
-test "every figure matches a plain reckoning, whatever the costs and the budget" (seed: Int) {
+test "every figure matches a plain reckoning, whatever the costs, years and budget" (seed: Int) {
   var rng = random.new(seed), study = lively_study()
   for edit corridor in study.assumptions.corridors {
     corridor.cost = rng.below(4)
     corridor.safe = rng.chance(0.2)
+    if rng.chance(0.5) { corridor.lost_in_year = rng.between(2, 7) }
   }
 
   check_every_figure(study, rng.below(7), Settings { futures: 12, years: 6, seed })

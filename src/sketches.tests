@@ -1,6 +1,6 @@
 // Small landscapes for tests, drawn as text.
 import ./assumptions {
-  Assumptions, Corridor, Movement, Range, TerritoryNeeds, Uncertain, UncertainRates,
+  Assumptions, Corridor, Movement, Range, TerritoryNeeds, Uncertain, UncertainRates, Year,
 }
 import ./grid { Extent }
 import ./study { Study }
@@ -106,6 +106,12 @@ pub fn study_on(
   corridor_count = Set.of(land.cells.filter_map(ground => ground.corridor)).size
   corridors = List.filled_by(corridor_count, at => Corridor { id: at + 1, name: "Pass {at}" })
   Study.new(Assumptions { ranges, corridors, rates, territory, movement }, land, _ => {})
+}
+
+// Gives the study's corridors these years, in order.
+pub fn lost_in(take study: Study, years: [Year]) -> Study {
+  for at, edit corridor in study.assumptions.corridors { corridor.lost_in_year = years[at] }
+  study
 }
 
 // A map, and for each of its cells, the one that it was at first.
