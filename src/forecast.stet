@@ -1,6 +1,7 @@
 // Runs the same futures with all corridors open and with each one closed, and sums them up.
 import json { Json }
 import parallel
+import ./assumptions { Corridor, Year }
 import ./cats { seasons_per_year }
 import ./future { World }
 import ./noise { Difference, Family }
@@ -37,8 +38,15 @@ pub data Closure {
   ranges: List<ChangedRange>,
 }
 
+pub data LaterLoss { corridor: Text, year: Year }
+
 // The closures are in the order of their ranks.
-pub data Forecast { settings: Settings, ranges: List<OpenRange>, closures: List<Closure> }
+pub data Forecast {
+  settings: Settings,
+  lost_later: List<LaterLoss>? = none,
+  ranges: List<OpenRange>,
+  closures: List<Closure>,
+}
 
 Forecast is Json { settings as "plan" }
 
@@ -128,7 +136,15 @@ pub fn run(study: Study, settings: Settings) -> Forecast uses nothing {
     ranges: changes(open, closed[entry.choice], corridors.size),
   })
 
-  Forecast { settings, ranges, closures }
+  Forecast { settings, lost_later: later_losses(corridors), ranges, closures }
+}
+
+// Returns none rather than an empty list, which keeps the key out of the JSON.
+pub fn later_losses(corridors: [Corridor]) -> List<LaterLoss>? {
+  losses = corridors
+    .filter(corridor => corridor.lost_in_year > 1)
+    .map(corridor => LaterLoss { corridor: corridor.name, year: corridor.lost_in_year })
+  if losses.is_empty() { none } else { losses }
 }
 
 // One range in every future.

@@ -699,3 +699,238 @@ test "a corridor whose year is after the run never closes" with scenarios {
     expect open.exit_code == 0 and run_command("{command} --close Ford") == open
   })
 }
+
+// The ford leads from Main's male to West's female, and the pass to East's.
+fn write_ford_and_pass(ford_year: Int, pass_year: Int, is_pass_safe: Bool = false) {
+  write_sketch(
+    ["B0A1C"],
+    [("Main", 1, 1), ("West", 1, 0), ("East", 1, 0)],
+    [
+      lost_in(1, "Ford", ford_year),
+      Corridor { ..lost_in(2, "High Pass", pass_year), safe: is_pass_safe },
+    ],
+    25.0,
+  )
+}
+
+test "a corridor that's lost later does less harm" with scenarios {
+  with_study(() => {
+    write_ford_and_pass(4, 1)
+    expect run_command("rank study --futures 10 --years 5") == CommandResult {
+      stdout: """
+        10 futures of 5 years, seed 1
+        Lost later, if closed: Ford in year 4
+
+        RANGES, WITH EVERY CORRIDOR OPEN
+        Percentages are shares of futures. Times and years are means. Pairless: no female there can breed.
+
+        Range  Territories  Empties  Times  Resettled  Times  Ends pairless  Pairless years
+        Main             1     0.0%   0.00       0.0%   0.00           0.0%            0.00
+        West             1     0.0%   0.00       0.0%   0.00           0.0%            0.00
+        East             1     0.0%   0.00       0.0%   0.00           0.0%            0.00
+
+        CATS, SUMMED OVER THOSE FUTURES
+
+        Range  Start  + Births  - Deaths  + Arrivals  - Departures  = End
+        Main      20         0         0           0             0     20
+        West      10         0         0           0             0     10
+        East      10         0         0           0             0     10
+
+        CORRIDORS, MOST HARMFUL LOSS FIRST
+        Harm is the pairless years that closing one adds, over all ranges. Noise is what chance could give.
+
+        Rank  Corridor    Harm  Noise  Effect
+        1     High Pass  +5.00  ±4.00  loss harms
+        2     Ford       +2.00  ±1.60  loss harms
+
+        WHAT EACH CLOSURE CHANGES
+        A range is listed if its pairless years change by more than noise.
+
+        Closing    Range      Empties    Resettled  Ends pairless  Pairless years
+        High Pass  East   0.0% → 0.0%  0.0% → 0.0%  0.0% → 100.0%           +5.00
+        Ford       West   0.0% → 0.0%  0.0% → 0.0%  0.0% → 100.0%           +2.00
+
+        """,
+    }
+  })
+}
+
+test "one that's lost after the run is still listed and ranked" with scenarios {
+  with_study(() => {
+    write_ford_and_pass(4, 5)
+    expect run_command("rank study --futures 10 --years 4") == CommandResult {
+      stdout: """
+        10 futures of 4 years, seed 1
+        Lost later, if closed: Ford in year 4, High Pass in year 5 (after the run)
+
+        RANGES, WITH EVERY CORRIDOR OPEN
+        Percentages are shares of futures. Times and years are means. Pairless: no female there can breed.
+
+        Range  Territories  Empties  Times  Resettled  Times  Ends pairless  Pairless years
+        Main             1     0.0%   0.00       0.0%   0.00           0.0%            0.00
+        West             1     0.0%   0.00       0.0%   0.00           0.0%            0.00
+        East             1     0.0%   0.00       0.0%   0.00           0.0%            0.00
+
+        CATS, SUMMED OVER THOSE FUTURES
+
+        Range  Start  + Births  - Deaths  + Arrivals  - Departures  = End
+        Main      20         0         0           0             0     20
+        West      10         0         0           0             0     10
+        East      10         0         0           0             0     10
+
+        CORRIDORS, MOST HARMFUL LOSS FIRST
+        Harm is the pairless years that closing one adds, over all ranges. Noise is what chance could give.
+
+        Rank  Corridor    Harm  Noise  Effect
+        1     Ford       +1.00  ±0.80  loss harms
+        2     High Pass   0.00  ±0.00  within noise
+
+        WHAT EACH CLOSURE CHANGES
+        A range is listed if its pairless years change by more than noise.
+
+        Closing    Range       Empties    Resettled  Ends pairless  Pairless years
+        Ford       West    0.0% → 0.0%  0.0% → 0.0%  0.0% → 100.0%           +1.00
+        High Pass  (none)
+
+        """,
+    }
+  })
+}
+
+test "a budget goes on the nearer threat, though the later one would cut off more" with scenarios {
+  with_study(() => {
+    write_sketch(
+      ["CB0A1D", "###2##", "###E##"],
+      [("Main", 1, 1), ("West", 1, 0), ("Crag", 1, 0), ("East", 1, 0), ("South", 1, 0)],
+      [
+        lost_in(1, "Ford", 4),
+        lost_in(2, "High Pass", 1),
+        Corridor { ..lost_in(3, "Gate", 2), safe: true },
+      ],
+      30.0,
+    )
+
+    expect run_command("protect study --budget 1 --futures 10 --years 5") == CommandResult {
+      stdout: """
+        10 futures of 5 years, seed 1, budget 1
+        Safe under every plan: Gate
+        Lost later, if closed: Ford in year 4
+
+        PLANS, MOST HELPFUL FIRST
+        Saved is the pairless years that a plan prevents, over all ranges. Noise is what chance could give.
+
+        Rank  Protect    Cost  Saved  Noise  Effect        Beaten
+        1     High Pass     1  +5.00  ±4.00  helps         no
+        2     Ford          1  +4.00  ±3.20  helps         yes
+        3     (nothing)     0   0.00  ±0.00  within noise  yes
+
+        Keeping every corridor open saves +9.00 ±7.20.
+        In every unbeaten plan: High Pass
+
+        WHAT EACH UNBEATEN PLAN CHANGES
+        A range is listed if its pairless years differ by more than noise from those with nothing protected.
+
+        Protect    Range      Empties    Resettled  Ends pairless  Saved
+        High Pass  East   0.0% → 0.0%  0.0% → 0.0%  100.0% → 0.0%  +5.00
+
+        """,
+    }
+  })
+}
+
+test "corridors that are closed together each keep their own year" with scenarios {
+  with_study(() => {
+    write_sketch(
+      [".0.", "B#A", ".1."],
+      [("Main", 1, 1), ("Crag", 1, 0)],
+      [lost_in(1, "North Pass", 4), lost_in(2, "South Pass", 2)],
+      30.0,
+    )
+
+    expect run_command("protect study --budget 1 --futures 10 --years 5") == CommandResult {
+      stdout: """
+        10 futures of 5 years, seed 1, budget 1
+        Safe under every plan: (none)
+        Lost later, if closed: North Pass in year 4, South Pass in year 2
+
+        PLANS, MOST HELPFUL FIRST
+        Saved is the pairless years that a plan prevents, over all ranges. Noise is what chance could give.
+
+        Rank      Protect     Cost  Saved  Noise  Effect        Beaten
+        1 (tied)  North Pass     1  +2.00  ±1.60  helps         no
+        1 (tied)  South Pass     1  +2.00  ±1.60  helps         no
+        3         (nothing)      0   0.00  ±0.00  within noise  yes
+
+        Keeping every corridor open saves +2.00 ±1.60.
+        In every unbeaten plan: (none)
+
+        WHAT EACH UNBEATEN PLAN CHANGES
+        A range is listed if its pairless years differ by more than noise from those with nothing protected.
+
+        Protect     Range      Empties    Resettled  Ends pairless  Saved
+        North Pass  Crag   0.0% → 0.0%  0.0% → 0.0%  100.0% → 0.0%  +2.00
+        South Pass  Crag   0.0% → 0.0%  0.0% → 0.0%  100.0% → 0.0%  +2.00
+
+        """,
+    }
+  })
+}
+
+test "protect has no line for later losses if they're all safe" with scenarios {
+  with_study(() => {
+    write_ford_and_pass(1, 3, is_pass_safe: true)
+    expect run_command("protect study --budget 1 --futures 8 --years 2") == CommandResult {
+      stdout: """
+        8 futures of 2 years, seed 1, budget 1
+        Safe under every plan: High Pass
+
+        PLANS, MOST HELPFUL FIRST
+        Saved is the pairless years that a plan prevents, over all ranges. Noise is what chance could give.
+
+        Rank  Protect    Cost  Saved  Noise  Effect        Beaten
+        1     Ford          1  +2.00  ±1.50  helps         no
+        2     (nothing)     0   0.00  ±0.00  within noise  yes
+
+        Keeping every corridor open saves +2.00 ±1.50.
+        In every unbeaten plan: Ford
+
+        WHAT EACH UNBEATEN PLAN CHANGES
+        A range is listed if its pairless years differ by more than noise from those with nothing protected.
+
+        Protect  Range      Empties    Resettled  Ends pairless  Saved
+        Ford     West   0.0% → 0.0%  0.0% → 0.0%  100.0% → 0.0%  +2.00
+
+        """,
+    }
+  })
+}
+
+test "rank names a safe corridor that's lost later, and writes its year in plain digits"
+    with scenarios {
+  with_study(() => {
+    write_ford_and_pass(1, 1_000_000_000, is_pass_safe: true)
+    expect run_command("rank study --futures 1 --years 1").stdout
+      .contains("\nLost later, if closed: High Pass in year 1000000000 (after the run)\n\n")
+  })
+}
+
+fn lost_later_json(command: Str) -> Text {
+  printed = run_command("{command} --futures 1 --years 3 --json").stdout
+  if not printed.contains("lost_later") { return "no key" }
+  json.encode(json.parse(printed).at("lost_later").tree())
+}
+
+test "the JSON has the same list as lost_later, or no such key" with scenarios {
+  (ford, pass) = (`{"corridor":"Ford","year":9}`, `{"corridor":"High Pass","year":2}`)
+  with_study(() => {
+    for (ford_year, pass_year, in_rank, in_protect) in [
+      (9, 2, "[{ford},{pass}]", "[{ford}]"),
+      (1, 2, "[{pass}]", "no key"),
+      (1, 1, "no key", "no key"),
+    ] {
+      write_ford_and_pass(ford_year, pass_year, is_pass_safe: true)
+      expect lost_later_json("rank study") == in_rank
+      expect lost_later_json("protect study --budget 1") == in_protect
+    }
+  })
+}

@@ -1,7 +1,9 @@
 // Runs the same futures under every plan that a budget allows, and ranks the plans.
 import json { Json }
 import ./assumptions { Corridor, Cost }
-import ./forecast { RangeSummary, RangeTrials, Settings, harms, in_years, run_trials }
+import ./forecast {
+  LaterLoss, RangeSummary, RangeTrials, Settings, harms, in_years, later_losses, run_trials,
+}
 import ./noise { Difference, Family }
 import ./plans { Plan }
 import ./ranking
@@ -25,6 +27,7 @@ pub data Protection is Json {
   settings: Settings,
   budget: Cost,
   safe: List<Text>,
+  lost_later: List<LaterLoss>? = none,
   plans: List<RankedPlan>,
   saved_years_with_all_open: Difference,
   in_every_unbeaten_plan: List<Text>,
@@ -159,6 +162,7 @@ pub fn run(study: Study, budget: Cost, settings: Settings) -> Protection uses no
     settings,
     budget,
     safe: corridors.filter(corridor => corridor.safe).map(corridor => corridor.name),
+    lost_later: later_losses(corridors.filter(corridor => not corridor.safe)),
     saved_years_with_all_open: in_years(saved_with_all_open),
     in_every_unbeaten_plan: corridors
       .map(corridor => corridor.name)

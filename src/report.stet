@@ -1,11 +1,12 @@
 // Lays out a forecast, or a ranking of plans, for people to read.
 import unicode { Align }
-import ./forecast { Closure, Forecast, RangeSummary, Settings }
+import ./forecast { Closure, Forecast, LaterLoss, RangeSummary, Settings }
 import ./noise { Difference }
 import ./protection { Protection, RankedPlan }
 
 pub fn text(found: Forecast) -> Text {
-  var sections: List<Text> = ["{heading(found.settings)}\n", ranges(found), accounts(found)]
+  opening = "{heading(found.settings)}\n{lost_later_line(found.lost_later, found.settings)}"
+  var sections: List<Text> = [opening, ranges(found), accounts(found)]
   if found.closures.is_empty() {
     sections.push("The study has no corridors to rank.\n")
   } else {
@@ -17,6 +18,16 @@ pub fn text(found: Forecast) -> Text {
 
 fn heading(settings: Settings) -> Text {
   "{settings.futures.with_noun("future", "futures")} of {settings.years.with_noun("year", "years")}, seed {settings.seed}"
+}
+
+fn lost_later_line(lost_later: List<LaterLoss>?, settings: Settings) -> Text {
+  losses = lost_later else return ""
+  dated = losses.map(loss => {
+    remark: Str = if loss.year > settings.years { " (after the run)" } else { "" }
+    "{loss.corridor} in year {loss.year}{remark}"
+  })
+
+  "Lost later, if closed: {dated.join(", ")}\n"
 }
 
 fn ranges(found: Forecast) -> Text {
@@ -143,7 +154,7 @@ pub fn plans_text(found: Protection) -> Text {
   """
     {heading(found.settings)}, budget {found.budget.with_commas()}
     Safe under every plan: {listing(found.safe)}
-
+    {lost_later_line(found.lost_later, found.settings)}
     {plan_ranking(found)}
     Keeping every corridor open saves {signed(all_open.mean)} {margin(all_open)}.
     In every unbeaten plan: {listing(found.in_every_unbeaten_plan)}

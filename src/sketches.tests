@@ -6,18 +6,18 @@ import ./grid { Extent }
 import ./study { Study }
 import ./terrain { Cell, Ground, Terrain }
 
-// Each character is a cell 10 km wide. A to D are ranges, with prey for one territory in each
-// cell, and a to d are parts of them with no prey. 0, 1 and 2 are corridors, # is a solid
+// Each character is a cell 10 km wide. A to E are ranges, with prey for one territory in each
+// cell, and a to e are parts of them with no prey. 0, 1 and 2 are corridors, # is a solid
 // barrier, : is half a barrier and . is open land.
 pub fn sketch(rows: [Str]) -> Terrain {
   marks = rows.join("").into_bytes()
-  last_range = marks.filter_map(mark => "abcd".bytes.find(mark.lower_ascii())).max()
+  last_range = marks.filter_map(mark => "abcde".bytes.find(mark.lower_ascii())).max()
   range_count = last_range.map(range => range + 1) else 0
   cells = marks.map(mark => Ground {
     habitat: 1.0,
-    prey_per_km2: if "abcd".bytes.has(mark) { 0.0 } else { 2.0 },
+    prey_per_km2: if "abcde".bytes.has(mark) { 0.0 } else { 2.0 },
     barrier: if mark == '#' { 1.0 } else if mark == ':' { 0.5 } else { 0.0 },
-    place: "ABCD".bytes.find(mark) else "abcd".bytes.find(mark) else range_count,
+    place: "ABCDE".bytes.find(mark) else "abcde".bytes.find(mark) else range_count,
     corridor: "012".bytes.find(mark),
   })
 
@@ -100,7 +100,7 @@ pub fn study_on(
   territory: TerritoryNeeds = TerritoryNeeds {},
 ) -> Study {
   ranges = List.filled_by(founders.size, at => {
-    Range { id: at + 1, name: "ABCD"[at..at + 1], females: founders[at].0, males: founders[at].1 }
+    Range { id: at + 1, name: "ABCDE"[at..at + 1], females: founders[at].0, males: founders[at].1 }
   })
 
   corridor_count = Set.of(land.cells.filter_map(ground => ground.corridor)).size
