@@ -84,6 +84,8 @@ pub fn within(budget: Cost, corridors: [Corridor]) -> List<Plan> {
         prove chosen == rest + [at]
         prove cost_of(chosen, corridors) == cost_of(rest, corridors) + corridor.cost
         prove is_plan(rest, corridors, budget) and is_before(rest, at)
+
+        // So the rest was listed before this corridor's turn.
         prove lists(earlier, rest)
       }
     }
