@@ -68,3 +68,13 @@ assert set(plans) == {(), ("Pass 1",), ("Pass 2",)}
 [closure] = [closure for closure in forecast["closures"] if closure["corridor"] == "Pass 2"]
 for protected, closed in zip(plans[("Pass 1",)]["ranges"], closure["ranges"], strict=True):
     assert protected["summary"] == closed["summary"]
+
+# Every pass has a year of its own, and the last is after the run, so protecting it saves nothing.
+for corridor, year in zip(study["corridors"], [2, 9, 16, 23, 30, 37, 50, 10**9], strict=True):
+    corridor.update(safe=False, cost=1 if year > 50 else 2, lost_in_year=year)
+with open("country/study.json", "w") as file:
+    json.dump(study, file)
+
+one, other = json.loads(subprocess.check_output(command))["plans"]
+assert (one["corridors"], other["corridors"]) == ([], ["Pass 8"])
+assert one["ranges"] == other["ranges"]

@@ -3,11 +3,13 @@
 import csv
 import json
 import os
+import shutil
 import subprocess
 from collections import Counter, defaultdict
 from pathlib import Path
 
-STUDY = Path(__file__).resolve().parent.parent / "examples" / "five-ranges"
+STUDY = Path("five-ranges")
+shutil.copytree(Path(__file__).resolve().parent.parent / "examples" / STUDY, STUDY)
 
 
 def run(command, *options):
@@ -21,6 +23,10 @@ def check_ranking():
     closures = json.loads(printed)["closures"]
     assert {closure["corridor"] for closure in closures[:2]} == {"Juniper Gap", "Marmot Pass"}
     assert closures[2]["rank"] == 3
+
+    # These are the seasons that each closure added before corridors had years.
+    seasons = [round(closure["extra_pairless_years"]["mean"] * 300 * 4) for closure in closures]
+    assert seasons == [14789, 11672, 3105, 1552, 744]
 
 
 def check_ledgers(ranges, *options):
@@ -45,16 +51,41 @@ def check_ledgers(ranges, *options):
         assert reported["summary"]["account"] == dict(totals[reported["name"]]), reported
 
 
-check_ranking()
-forecast = json.loads(run("rank", "--futures", "3", "--seed", "9", "--json"))
-check_ledgers(forecast["ranges"], "--seed", "9")
-for closure in forecast["closures"]:
-    check_ledgers(closure["ranges"], "--seed", "9", "--close", closure["corridor"])
+def check_commands_agree():
+    forecast = json.loads(run("rank", "--futures", "3", "--seed", "9", "--json"))
+    check_ledgers(forecast["ranges"], "--seed", "9")
+    for closure in forecast["closures"]:
+        check_ledgers(closure["ranges"], "--seed", "9", "--close", closure["corridor"])
 
-# A plan's futures are those of ledger with the other corridors closed, in any order.
-protection = json.loads(run("protect", "--budget", "2", "--futures", "3", "--seed", "9", "--json"))
-assert len(protection["plans"]) == 16
-corridors = [closure["corridor"] for closure in forecast["closures"]]
-for plan in protection["plans"]:
-    closing = [f"--close={name}" for name in corridors if name not in plan["corridors"]]
-    check_ledgers(plan["ranges"], "--seed", "9", *closing)
+    # A plan's futures are those of ledger with the other corridors closed, in any order.
+    printed = run("protect", "--budget", "2", "--futures", "3", "--seed", "9", "--json")
+    protection = json.loads(printed)
+    assert len(protection["plans"]) == 16
+    corridors = [closure["corridor"] for closure in forecast["closures"]]
+    for plan in protection["plans"]:
+        closing = [f"--close={name}" for name in corridors if name not in plan["corridors"]]
+        check_ledgers(plan["ranges"], "--seed", "9", *closing)
+
+
+def check_diaries(name, year):
+    """With a corridor closed, every diary is the open one until its year, and some differ later."""
+    changed = 0
+    for future in "12345678":
+        kept = run("follow", "--future", future)
+        lost = run("follow", "--future", future, "--close", name)
+        start = f"\nYear {year} "
+        assert kept[: kept.index(start)] == lost[: lost.index(start)]
+        changed += kept != lost
+    assert changed > 0
+
+
+check_ranking()
+check_commands_agree()
+
+study = json.loads((STUDY / "study.json").read_text())
+for corridor, year in zip(study["corridors"], [12, 1, 20, 12, 51], strict=True):
+    corridor["lost_in_year"] = year
+(STUDY / "study.json").write_text(json.dumps(study))
+check_commands_agree()
+check_diaries("Eagle Pass", 12)
+check_diaries("Juniper Gap", 20)
