@@ -55,11 +55,39 @@ The example's corridors cost 1 each, which gives 16 plans:
 A last table shows the ranges that each unbeaten plan clearly changes. To look inside a plan, give
 `ledger` or `follow` a `--close` for each corridor that it loses.
 
-**A corridor that's neither safe nor protected is assumed to be lost at once, and a protected one to
-be kept for good.** So a plan saves less than is shown if the others would in fact have lasted.
+**A corridor that's neither safe nor protected is assumed to be lost for certain in its
+`lost_in_year`, which is at once if it has none, and a protected one to be kept for good.** So a
+plan saves less than is shown if its corridors would in fact have lasted longer without it.
 
 A plan takes about as long as one closure does in `rank`, so those 16 take about 17 seconds. More
 than 256 plans are refused, with exit 2: lower the budget, or mark more corridors as safe.
+
+## Corridors that are lost later
+A mine road may be twenty years off, while a fence goes up next spring. Give a corridor its date in
+study.json, counting years as the ledger does:
+
+    {"id": 3, "name": "Juniper Gap", "lost_in_year": 30}
+
+Wherever it's closed, by `rank`, by a plan or by `--close`, it then closes at the start of that
+year, before spring's births, and stays closed. Until then the future is the same, cat for cat, as
+with it open, including when ranges are judged at the end of the winter before. Corridors that are
+closed together each keep their own year. A wanderer that's inside one as it closes can step onto
+open ground next to it, on either side. If there's none, it stays there until it dies.
+
+`rank` and `protect` name the corridors whose year is above 1 in their heading, in the study's
+order, though `protect` leaves out safe ones:
+
+    Lost later, if closed: Ibex Saddle in year 60 (after the run), Juniper Gap in year 30
+
+With `--json`, that list is `lost_later`, and each item has its `corridor` and `year`. With none to
+name, there's no line and no key.
+
+Harm and Saved count all of the run's years, and none after it. That date takes Juniper Gap's harm
+from +11.62 to +2.22, and a corridor that's lost after the run is ranked with no harm at all. So
+choose `--years` to reach well past the losses that you're comparing.
+
+Each different year among the corridors that are closed together needs its own copy of the map. For
+one the size of Kyrgyzstan, that's about 40 MB, and a tenth of a second for each plan.
 
 ## Reading the report
 - A range's **territories** are the fewest that it has in any of the eight layouts (see The model),
@@ -92,6 +120,7 @@ if the mean is further from 0 than that.
 |-|-|
 | `settings`, `budget` | the run's `futures`, `years` and `seed`, and its budget |
 | `safe`, `in_every_unbeaten_plan` | the names of those corridors |
+| `lost_later` | if any corridors that aren't safe have a year above 1, each one's `corridor` and `year` |
 | `saved_years_with_all_open` | what keeping every corridor open saves |
 | `plans` | in the table's order, each one's `corridors`, `cost`, `rank`, `is_tied`, `is_beaten`, `saved_years` and `ranges` |
 | a plan's `ranges` | every range's `name`, `saved_years` and `summary` |
@@ -120,6 +149,7 @@ litter, and only a solid one, of 1, does. study.json has the rest:
 | `corridors` | each one's `id` and `name` | |
 | a corridor's `cost` | for `protect`, what it takes from the budget: like that, a whole number from 0 to 1,000,000,000 | 1 |
 | a corridor's `safe` | for `protect`, `true` if it stays open under every plan, at no cost | `false` |
+| a corridor's `lost_in_year` | the year at whose start it closes, wherever it's closed: a whole number from 1 to 1,000,000,000 | 1 |
 | `rates.birth` | the yearly chance of a litter, for a female who can breed and has no cubs | |
 | `rates.litter_size` | the mean litter, from 1 to 5 | |
 | `rates.cub_survival`, `wanderer_survival`, `resident_survival` | the yearly survival of cats with their mother, without a territory, and with one | |
@@ -208,6 +238,9 @@ These are proved for every run that finishes. It isn't proved that none crashes.
   lines below the table are only tested.
 
 **Barriers**
+- Each season has a map on which the lost corridors whose years have come are walled off, and no
+  others. That cats walk and mate by their season's map, and that ranges are judged by it, are only
+  tested.
 - No walk leads out of an area that solid barriers, the closed corridors and the map's edges wall
   in, even where a wall only meets at its corners. That cats move in no other way is only tested.
 
@@ -216,8 +249,10 @@ the seed's.
 
 Only tested, besides: reading a study; dividing it into territories; the warning of large cells; the
 rates, litters, ages and lengths of walks; that closing a corridor which no cat can reach changes
-nothing; that a future doesn't depend on the corridors' order, their costs or the command; and
-printing the text, JSON, ledger and diary. src/audit.tests replays futures on generated maps with
-its own books and distances, and checks both what happened and what had to. src/forecast.tests works
-out a forecast's totals, harms and noise again, the plain way. src/protection.tests does the same
-for plans, and src/territories.tests for territories.
+nothing; that a future doesn't depend on the corridors' order, their costs or the command; that it's
+the same, cat for cat, until a corridor's year; that a study with no year above 1 gets the answers
+that it did before corridors had years; and printing the text, JSON, ledger and diary.
+src/audit.tests replays futures on generated maps with its own books and distances, and checks both
+what happened and what had to. src/forecast.tests works out a forecast's totals, harms and noise
+again, the plain way. src/protection.tests does the same for plans, and src/territories.tests for
+territories.
