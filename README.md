@@ -203,7 +203,8 @@ These are proved for every run that finishes. It isn't proved that none crashes.
 
 **Breeding and territories**
 - A cub is born only to an adult female with a territory, when an adult male holds one that's listed
-  as within reach of it. Measuring that reach, round barriers and closed corridors, is only tested.
+  as within reach of it. Measuring that reach, round barriers and closed corridors, is only tested,
+  and can be out by about 1% in cells of 30 m (see [REVIEWS.md](REVIEWS.md)).
 - Every such female is found, once. A range is pairless just when none lives there, and vacant just
   when no cat there holds a territory. Counting pairless years, emptyings and resettlements from
   that is only tested.
@@ -214,35 +215,34 @@ These are proved for every run that finishes. It isn't proved that none crashes.
   That cats settle by their future's layout, that a mirrored or turned map has the same eight, and
   the number of territories that's reported are only tested.
 
-**Ties**
-- If the noise test, with its correction, doesn't separate two corridors' futures, the report gives
-  them the same rank and marks both as tied. Adding up a future's harm, and what the test is given
-  for single ranges' changes, are only tested.
+**Ranks and ties**, for corridors and for plans
+- If the noise test, with its correction, doesn't separate two of them, the report gives them the
+  same rank and marks both as tied.
 - When 20 or fewer futures differ, the test's noise is the exact one: the smallest size of total
   that at most 5% of the ways of signing their differences exceed, after the correction. Its normal
   form is only tested.
-- The ranking lists each corridor once, by the mean harm that its own closing adds, largest first.
-  A corridor that does as much harm as another, or more, never outranks it if they differ in five
-  futures or fewer. A new rank begins wherever all those above are separated from all those below.
-  That the report keeps this order and adds no ties is only tested.
+- The ranking lists each one once, by its mean harm or saving, largest first. If two differ in five
+  futures or fewer, the larger never outranks the other. A new rank begins wherever all those above
+  are separated from all those below.
+- The steps on either side of the ranking are only tested: working out each future's harm or saving,
+  and that the report keeps the ranking's order and figures, and adds no ties. So are the changes to
+  single ranges.
 
 **Plans**
 - Every plan within the budget is reported exactly once, with its cost, and none that exceeds it.
   Listing them is refused just when there are more than 256.
-- A plan closes just the corridors that are neither safe nor its own.
-- If the noise test, with its correction, doesn't separate two plans' futures, the report gives them
-  the same rank and marks both as tied. A plan is marked as beaten only if the test separates it
-  from one that's listed above it.
-- Plans go through the ranking that corridors do, which also marks every such plan as beaten. What
-  it's given as a plan's saving, the order of equal plans, the changes to single ranges and the two
-  lines below the table are only tested.
+- A plan's lost corridors are just those that are neither safe nor its own.
+- A plan is marked as beaten only if the noise test separates it from one that's listed above it.
+  That the report marks every such plan is only tested, and so are the order of equal plans and the
+  two lines below the table.
 
 **Barriers**
 - Each season has a map on which the lost corridors whose years have come are walled off, and no
-  others. That cats walk and mate by their season's map, and that ranges are judged by it, are only
-  tested.
+  others. It's only tested that each closure, plan or `--close` is played with its own lost
+  corridors, that cats walk and mate by their season's map, and that ranges are judged by it.
 - No walk leads out of an area that solid barriers, the closed corridors and the map's edges wall
   in, even where a wall only meets at its corners. That cats move in no other way is only tested.
+  A wanderer that's inside a corridor as it closes may still step out on the far side.
 
 The compiler also checks that `rank`'s and `protect`'s figures use no clock, and no randomness but
 the seed's.
