@@ -62,3 +62,66 @@ These are as README.md or NOTES.md describes them, but each could mislead a user
 
 README.md also says that the noise test is a little generous just above 20 futures. In 456 clear
 verdicts on 40 futures each, the exact test agreed every time.
+
+## 2027-01-08, a second look, at 285ed48
+
+The code hasn't changed since the review above, so its two bugs are still open.
+
+### What was tried
+- 268 random small studies without years. All four commands printed just what they did at ea986b3,
+  before corridors had years. Running on one core, or shuffling and renumbering the corridors,
+  changed no figure. Mirroring or turning the map changed no count of territories, and no warning.
+- Noise. Mirrored passes were tied on six maps, at 200,000 futures each. Over 100 seeds on the
+  example, the spread of each harm was within a fifth of what its noise implies. No two of 600 pairs
+  of seed and future gave the same diary.
+- The example in cells from 5 km down to 100 m, and with a wide margin round it, which gave much the
+  same harms. Fences at three angles held cats back equally.
+- Folders reached through links, dots and odd names; files replaced during a run; other encodings,
+  repeated keys and extreme numbers in study.json; and grids with `dx` and `dy`, decimal commas or
+  `-nan`. Each worked, or was refused with its file's name.
+- A million futures took 0.8 GB, which agrees with README.md.
+
+No wrong figure or crash was found.
+
+### Bugs
+**3. In small cells, ground with too little prey delays every command by minutes.**
+
+Input: 2,000 × 2,000 cells of 100 m, all in one range with 5 females and 5 males. Habitat is 0.8,
+there are no barriers or corridors, and the rates and limits are the example's. Prey is 1.2 in the
+northern 600 rows, and 0 in the rest. Run `follow STUDY --years 1`.
+
+Right answer: the diary, in seconds. With habitat 0.2 on the bare ground, the very same diary takes
+5 s. With prey 1.2 everywhere, a diary takes 12 s. README.md advises small cells, and gives no
+warning of this.
+
+What it did: it took 164 s on four cores, and 155 s with prey 0.3 in place of 0. A country-sized map
+in 250 m cells, with uneven prey of about 0.3, took 130 s, against 15 s with four times the prey.
+In 1 km cells that map took only 6 s. test/poor_ground.py allows this pace, on a much smaller map.
+
+### For the owner to decide
+These follow the model in README.md and NOTES.md, but each could mislead a user, and none gets a
+warning. Figures are for 1,000 futures unless it says otherwise.
+
+- **In small cells, speckle in habitat.asc halves the harms.** Take the example in 100 m cells, and
+  multiply each cell's habitat by a random 0.8 to 1.2, up to 1. Juniper Gap falls from +10.25 to
+  +5.24, and Lone Peak empties in 53% of futures, not 33%. In 250 m cells it falls from +10.56 to
+  +7.71, and in 5 km cells the same speckle makes no clear difference. So a finer map of real ground
+  may make its passes look less important.
+- **More room can make the same few cats look more endangered.** A lone square range that starts
+  with 3 females and 3 males empties in 53% of futures with 9 territories, 67% with 21, and 85% with
+  58. The first adults are scattered at random and never move, and a study can't say where they are.
+  That matters for a large range that poaching has thinned.
+- **Prey that's mapped as herds doubles a range's risk.** In the example in 1 km cells, put Lone
+  Peak's prey in four cells of 210 animals, 5 to 10 km apart. It still has four territories, but
+  each is one cell, and it empties in 68% of futures, not 33%.
+- **"Resettled" can rise when a pass closes, which reads as a benefit.** On the example, closing
+  Marmot Pass shows 9.5% → 13.2% for West Crags. That's a share of all futures. As a share of those
+  in which it empties, it falls from 48% to 29%, which the report doesn't show.
+- **A slantwise pass one cell wide, with no data on both sides, is shut from the start.** Its harm
+  is 0.00, against +13.57 when it's drawn two cells wide. A GIS draws a line in just that way.
+- **A fence counts once for each cell of its width,** so resampling to smaller cells strengthens it.
+  Over 2,000 futures, a small range was pairless for 22 years with no fence, 28 behind one of 0.9,
+  and 40 when that fence was two cells wide.
+- **Leaving out inbreeding probably understates a pass's harm, as well as a range's risk.** Over 200
+  futures of the example, 21% of Lone Peak's litters came from parent and child, or from siblings or
+  half-siblings. With Juniper Gap closed it was 41%, and they all count as healthy pairs.
