@@ -46,7 +46,12 @@
 - A range whose territories hold a quarter more prey than they need, to within a millionth, gets no
   warning of large cells. Nor does one with no territories.
 - Those warnings are printed even if the study is then refused for starting too many cats, since
-  large cells may be the reason.
+  large cells may be the reason. So are the warnings of speckle and of corridors that are drawn shut,
+  which come before them.
+- Cells get the warning of speckle if they're under 1,000 m by any amount, even where habitat is even.
+- A corridor that's drawn shut gets its warning even if it's safe, or named by `--close`. The cells
+  that a cat can enter are those with data for habitat and no solid barrier, whatever is round them.
+- No warning changes standard output or the exit code.
 - A partial barrier applies at each of its cells that a cat enters. It doesn't divide a territory.
 - Poor habitat doesn't shorten a mate's reach.
 - For walking, habitat below 0.01 counts as 0.01. The map's edge is a wall.
