@@ -934,3 +934,65 @@ test "the JSON has the same list as lost_later, or no such key" with scenarios {
     }
   })
 }
+
+// Alt's five cubs walk one cell east in the winter of year 2, and one cell in each season after it.
+fn write_crossing(row: Str, corridors: [Corridor]) {
+  write_sketch(
+    [row],
+    [("Alt", 1, 1), ("Bel", 0, 0)],
+    corridors,
+    25.0,
+    steady_rates(5.0, 1.0),
+    Movement { female_walk_km: 10.0, male_walk_km: 10.0 },
+  )
+}
+
+// The rows of a ledger in which any cat is born, dies, arrives or departs.
+fn eventful_rows(ledger: CommandResult) -> Text {
+  expect ledger.exit_code == 0
+  ledger.stdout.lines()[1..]
+    .filter(row => row.split(',').list()[4..8].any(count => count != "0"))
+    .join("\n")
+}
+
+test "wanderers die in a corridor as it closes, and none reaches the far side" with scenarios {
+  with_study(() => {
+    write_crossing("A0B", [lost_in(1, "Ford", 3)])
+    expect eventful_rows(run_command("ledger study --years 3 --close Ford")) == """
+      1,spring,Alt,2,5,0,0,0,7
+      2,winter,Alt,7,0,0,0,5,2
+      2,winter,between ranges,0,0,0,5,0,5
+      3,spring,Alt,2,5,0,0,0,7
+      3,spring,between ranges,5,0,5,0,0,0
+      """
+    expect run_command("follow study 6 --years 3 --close Ford") == CommandResult {
+      stdout: """
+        Year 1 spring: male 6 is born to female 1 and male 2 (Alt, row 1, column 1)
+        Year 2 winter: male 6 sets out on his own (Alt, row 1, column 1)
+        Year 2 winter: male 6 walks on (between ranges, row 1, column 2)
+        Year 3 spring: male 6 dies as the corridor closes (between ranges, row 1, column 2)
+
+        """,
+    }
+  })
+}
+
+test "they die in their own corridor's year, and not in the next one's" with scenarios {
+  with_study(() => {
+    write_crossing("A01B", [lost_in(1, "Ford", 4), lost_in(2, "Gorge", 3)])
+    expect eventful_rows(run_command("ledger study --years 4 --close Ford --close Gorge")) == """
+      1,spring,Alt,2,5,0,0,0,7
+      2,winter,Alt,7,0,0,0,5,2
+      2,winter,between ranges,0,0,0,5,0,5
+      3,spring,Alt,2,5,0,5,0,12
+      3,spring,between ranges,5,0,0,0,5,0
+      3,summer,Alt,12,0,0,0,5,7
+      3,summer,between ranges,0,0,0,5,0,5
+      3,autumn,Alt,7,0,0,5,0,12
+      3,autumn,between ranges,5,0,0,0,5,0
+      3,winter,Alt,12,0,0,0,5,7
+      3,winter,between ranges,0,0,0,5,0,5
+      4,spring,between ranges,5,0,5,0,0,0
+      """
+  })
+}
