@@ -25,12 +25,11 @@ fn random_map(seed: u16) -> Text {
   "{marks}BB"
 }
 
-// The walking distance in km between every two cells, by Floyd and Warshall's method. No step ends
-// on a wall, but one may begin there, since a corridor can close with a cat in it.
+// The walking distance in km between every two cells, by Floyd and Warshall's method.
 fn distances(is_wall: [Bool]) -> List<List<F64>> {
   var km = List.filled_by(cell_count, from => List.filled_by(cell_count, to => {
     (across, down) = (to % width - from % width, to / width - from / width)
-    is_blocked = is_wall[to] or (is_wall[from + across] and is_wall[to - across])
+    is_blocked = is_wall[from] or is_wall[to] or (is_wall[from + across] and is_wall[to - across])
     if is_blocked or across.abs() > 1 or down.abs() > 1 { return F64.infinity() }
     10.0 * F64(across * across + down * down).sqrt()
   }))

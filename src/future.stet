@@ -182,6 +182,11 @@ pub fn Future.pass_season(edit self, world: World) {
   // A future keeps its layout.
   claim @layout == old @layout
 
+  // No cat is left alive in a closed corridor, or on any other solid barrier.
+  claim every cat in @population.cats {
+    world.era(old @now).footing.land.is_passable(cat.spot.cell)
+  }
+
   @events.clear()
   @population.begin_period()
   era = world.era(@now)
