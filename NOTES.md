@@ -1,10 +1,7 @@
 # Notes
 
 ## Open questions
-- What should become of a wanderer that's inside a corridor as it closes? The ticket doesn't say. By
-  rule 5 it can't enter a closed cell, so for now it may step onto open ground next to it, on either
-  side, and if there's none it stays where it is until it dies. Letting it walk out instead would
-  need an exception to rule 5.
+None.
 
 ## Rules that must always hold
 1. Every range's count reconciles exactly with its births, deaths, arrivals and departures.
@@ -12,8 +9,8 @@
 3. Corridors whose effects can't be separated from trial noise are reported as tied, however few
    futures differ. So are such plans, and neither beats the other.
 4. No two females, and no two males, ever hold the same territory.
-5. No cat walks or mates through a solid barrier or any closed corridor. A corridor that's lost is
-   closed from the start of its `lost_in_year`, and stays closed.
+5. No cat is ever alive in a closed corridor, or walks or mates through one or through a solid
+   barrier. A corridor that's lost is closed from the start of its `lost_in_year`, and stays closed.
 6. The same study and seed give the same report, and closing a corridor that no cat can reach
    changes nothing.
 7. Mirroring a map, or turning it by right angles, gives the same eight layouts, mirrored or turned.
@@ -25,7 +22,8 @@
     years.
 
 ## Other rules that a user would notice
-- A season has births, then deaths, then cubs leaving, then walks. Older wanderers walk first.
+- A season has deaths in closing corridors, then births, then other deaths, then cubs leaving, then
+  walks. Older wanderers walk first.
 - There's no pregnancy: a female's mate has to be within reach in the spring that she gives birth.
 - A litter is one cub plus a binomial draw of up to four more, each as likely female as male.
 - An orphan under a year old dies. An older one sets out on its own at once.

@@ -71,8 +71,11 @@ study.json, counting years as the ledger does:
 Wherever it's closed, by `rank`, by a plan or by `--close`, it then closes at the start of that
 year, before spring's births, and stays closed. Until then the future is the same, cat for cat, as
 with it open, including when ranges are judged at the end of the winter before. Corridors that are
-closed together each keep their own year. A wanderer that's inside one as it closes can step onto
-open ground next to it, on either side. If there's none, it stays there until it dies.
+closed together each keep their own year.
+
+A wanderer that's inside a corridor as it closes dies there, before that spring's births. The ledger
+books a death between ranges, and the diary says "dies as the corridor closes". A real cat might
+well get out, so this slightly overstates the harm.
 
 `rank` and `protect` name the corridors whose year is above 1 in their heading, in the study's
 order, though `protect` leaves out safe ones:
@@ -242,7 +245,9 @@ These are proved for every run that finishes. It isn't proved that none crashes.
   corridors, that cats walk and mate by their season's map, and that ranges are judged by it.
 - No walk leads out of an area that solid barriers, the closed corridors and the map's edges wall
   in, even where a wall only meets at its corners. That cats move in no other way is only tested.
-  A wanderer that's inside a corridor as it closes may still step out on the far side.
+- No cat is alive in a closed corridor, or on any other solid barrier of its season's map, as the
+  season's walks begin or as it ends. It's only tested that just the wanderers inside a corridor die
+  of its closing, and that they do so before the births.
 
 The compiler also checks that `rank`'s and `protect`'s figures use no clock, and no randomness but
 the seed's.

@@ -52,6 +52,7 @@ fn Tracked.is_wanderer(self) -> Bool { @mother is none and @territory is none }
 
 type Audit {
   marks: Text,
+  is_wall: List<Bool> = [],
   km: List<List<F64>> = [],
   cores: List<Size>,
   movement: Movement,
@@ -63,10 +64,12 @@ fn Audit.place(self, cell: Int) -> Int { "ab".bytes.find(@marks[cell].lower_asci
 // `closing_years` has the year in which each corridor closes, if it does.
 fn Audit.begin_year(edit self, year: Int, closing_years: [Int?]) {
   if year > 1 and not closing_years.has(year) { return }
-  @km = distances(@marks.bytes.map(mark => {
+  @is_wall = @marks.bytes.map(mark => {
     mark == '#'
       or ("01".bytes.find(mark) is some(at) and closing_years[at] is some(lost) and lost <= year)
-  }))
+  })
+
+  @km = distances(@is_wall)
 }
 
 fn Audit.heads(self, place: Int) -> Int { @living.count((_, cat) => @place(cat.cell) == place) }
@@ -117,9 +120,11 @@ fn Audit.check_litters(self, events: [Event], now: Int) {
   }
 }
 
-// No cub has outstayed its mother, and no wanderer stands on ground that it could have claimed.
+// No cat lives on in a closed corridor, no cub has outstayed its mother, and no wanderer stands on
+// ground that it could have claimed.
 fn Audit.check_nothing_is_overdue(self, now: Int) {
   for _, cat in @living {
+    expect not @is_wall[cat.cell]
     expect @cub_fate(cat, now) is none
     if cat.is_wanderer() and @cores.find(cat.cell) is some(territory) {
       expect @living.any((_, holder) => holder.sex == cat.sex and holder.territory == territory)
@@ -127,9 +132,11 @@ fn Audit.check_nothing_is_overdue(self, now: Int) {
   }
 }
 
-// A season has births, then deaths, then cubs leaving, then walks. Older cats have lower ids.
+// A season has deaths in closing corridors, then births, then other deaths, then cubs leaving, then
+// walks. Older cats have lower ids.
 fn check_order(events: [Event]) {
   turns = events.map(event => match event.happening {
+    :died(:corridor_closed) => (-1, 0)
     :founded | :born(_, _) => (0, 0)
     :died(:chance) | :died(:old_age) => (1, 0)
     :died(:orphaned) | :left_mother => (2, 0)
@@ -174,6 +181,8 @@ fn Audit.replay(edit self, events: [Event], now: Int) -> List<Account> {
       :died(cause) => {
         dead = @living.swap_remove(event.cat) else panic("a cat died twice")
         if cause == :orphaned { expect @cub_fate(dead, now) == :died(:orphaned) }
+        expect (cause == :corridor_closed) == @is_wall[dead.cell]
+        if cause == :corridor_closed { expect dead.is_wanderer() }
         books[@place(dead.cell)].deaths += 1
       }
     }

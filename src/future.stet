@@ -7,7 +7,7 @@ import ./layouts { LayoutId }
 import ./pairs { Pair }
 import ./population { Population }
 import ./study { Study }
-import ./terrain { Cell, Terrain }
+import ./terrain { Cell, Terrain, solid }
 import ./territories { Reach, TerritoryId }
 import ./walking { Footing, Gait }
 
@@ -42,6 +42,11 @@ fn Era.new(study: Study, lost: [Size], first_year: Year) -> Era {
   reach_km = study.assumptions.movement.mate_reach_km
   reach = parallel.map(study.layouts, layout => layout.reach(land, reach_km))
   Era { first_year, footing: Footing.new(land), reach }
+}
+
+// Whether none of these cats is in a closed corridor, or on any other solid barrier.
+spec fn Era.admits(self, living: [Cat]) -> Bool {
+  every cat in living { @footing.land.is_passable(cat.spot.cell) }
 }
 
 // A study in which any number of its corridors are lost, each in its own year.
@@ -105,7 +110,7 @@ pub fn World.era(self, now: Time) -> read Era {
 
 fn World.spot(self, cell: Cell) -> Spot { Spot { cell, place: @study.land.cells[cell].place } }
 
-pub type Cause = chance | old_age | orphaned
+pub type Cause = chance | old_age | orphaned | corridor_closed
 
 pub type Happening =
   | founded
@@ -182,14 +187,13 @@ pub fn Future.pass_season(edit self, world: World) {
   // A future keeps its layout.
   claim @layout == old @layout
 
-  // No cat is left alive in a closed corridor, or on any other solid barrier.
-  claim every cat in @population.cats {
-    world.era(old @now).footing.land.is_passable(cat.spot.cell)
-  }
+  // No cat is left alive in a closed corridor.
+  claim world.era(old @now).admits(@population.cats)
 
   @events.clear()
   @population.begin_period()
   era = world.era(@now)
+  @bury_trapped(era)
   if cats.season_of(@now) == :spring { @breed(era) }
   dead = @take_toll()
   @part_families(dead)
@@ -197,11 +201,24 @@ pub fn Future.pass_season(edit self, world: World) {
   @now += 1
 }
 
+// No cat steps onto a solid barrier, so one that stands on it is in a corridor that has just
+// closed.
+fn Future.bury_trapped(edit self, era: Era) {
+  claim era.admits(@population.cats)
+
+  for at in reverse 0..@population.cats.size {
+    cell = @population.cats[at].spot.cell
+    if era.footing.land.cells[cell].barrier == solid { @bury(at, :corridor_closed) }
+  }
+}
+
 pub fn Future.pairs(self, era: Era) -> List<Pair> {
   pairs.find(@population.cats, era.reach[@layout], @now)
 }
 
 fn Future.breed(edit self, era: Era) {
+  claim if era.admits(old @population.cats) { era.admits(@population.cats) }
+
   var raising_cubs = Set<CatId>()
   for cat in @population.cats {
     if cat.role is :cub(mother) { raising_cubs.add(mother) }
@@ -231,6 +248,10 @@ fn litter_size(mean: F64, edit luck: Rng) -> Int {
 
 // Returns those who died.
 fn Future.take_toll(edit self) -> Set<CatId> {
+  claim every era: Era {
+    if era.admits(old @population.cats) { era.admits(@population.cats) }
+  }
+
   var dead = Set<CatId>()
   for at in reverse 0..@population.cats.size {
     cause = cause_of_death(@population.cats[at], @rates, @now) else continue
@@ -260,6 +281,10 @@ fn Future.bury(edit self, at: Size, cause: Cause) {
 }
 
 fn Future.part_families(edit self, dead: Set<CatId>) {
+  claim every era: Era {
+    if era.admits(old @population.cats) { era.admits(@population.cats) }
+  }
+
   for at in reverse 0..@population.cats.size {
     cat = @population.cats[at]
     :cub(mother) = cat.role else continue
@@ -274,6 +299,10 @@ fn Future.part_families(edit self, dead: Set<CatId>) {
 }
 
 fn Future.disperse(edit self, world: World, era: Era) {
+  // A walk that began in a closed corridor could end on its far side.
+  proved require era.admits(@population.cats)
+  claim era.admits(@population.cats)
+
   movement = world.study.assumptions.movement
   for at in 0..@population.cats.size {
     cat = @population.cats[at]

@@ -183,19 +183,20 @@ test "until a corridor's year comes, a future is the same as with it open" (seed
   }
 }
 
-test "a wanderer in a corridor as it closes can only step onto open ground that's next to it" {
-  // Five cubs walk into the corridor in the last season before it closes.
-  (caught, end) = each((1, 0), (2, 2), (3, 4))
-  km = 10.0 * F64(caught)
+test "a wanderer dies anywhere in a corridor as it closes, but not just beyond it" {
+  // Five cubs walk to this cell in the last season before it closes.
+  (cell, deaths) = each((1, 5), (2, 5), (3, 5), (4, 0))
+  km = 10.0 * F64(cell)
   movement = Movement { female_walk_km: km, male_walk_km: km, straight_km: 1e9 }
   study = lost_in(sketched_study(["A000."], [(1, 1)], steady_rates(5.0, 1.0), movement), [3])
   world = World.new(study, [0])
   var future = Future.new(world, 1, 1)
   for _ in 0..8 { future.pass_season(world) }
-  expect future.population.cats[2..].map(cat => cat.spot.cell) == List.filled(5, caught)
+  expect future.population.cats[2..].map(cat => cat.spot.cell) == List.filled(5, cell)
 
-  for _ in 0..4 { future.pass_season(world) }
-  expect future.population.cats[2..7].map(cat => cat.spot.cell) == List.filled(5, end)
+  future.pass_season(world)
+  expect future.events[..deaths].all(seen => seen.happening == :died(:corridor_closed))
+  expect future.population.cats.count(cat => cat.role is :wanderer) == 5 - deaths
 }
 
 test "the first adults' territories are drawn anew for each future" {

@@ -75,6 +75,7 @@ fn deed(event: Event) -> Text {
     :died(:chance) => "dies"
     :died(:old_age) => "dies of old age"
     :died(:orphaned) => "dies without {their} mother"
+    :died(:corridor_closed) => "dies as the corridor closes"
   }
 }
 

@@ -49,6 +49,9 @@ pub fn Footing.walk(
     if @land.encloses(area) and area.has(start) { area.has(result) }
   }
 
+  // Nor does one end in a wall.
+  claim result == start or @land.is_passable(result)
+
   var cell = start, heading: Heading = 0
   var metres_left = gait.km * 1000.0, straight_left = 0.0
   while not stops_at(cell) and metres_left > 0.0 {
