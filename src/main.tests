@@ -1,6 +1,6 @@
 // These tests run the real main on a simulated machine.
 import server/scenarios { CommandResult, run_command, write_file }
-import ./assumptions { Assumptions, Corridor, Movement, Range, UncertainRates }
+import ./assumptions { Assumptions, Corridor, Movement, Range, TerritoryNeeds, UncertainRates }
 import ./grid { Extent }
 import ./sketches { childless, sketch, steady_rates, strip, strip_files }
 import ./terrain { Ground, Terrain }
@@ -305,12 +305,7 @@ fn write_sketch(
   rates: UncertainRates = childless,
   movement: Movement = Movement {},
 ) {
-  land = sketch(rows)
-  write_layer("habitat", land, ground => ground.habitat)
-  write_layer("prey", land, ground => ground.prey_per_km2)
-  write_layer("barriers", land, ground => ground.barrier)
-  write_layer("ranges", land, ground => F64((ground.place + 1) % (land.range_count + 1)))
-  write_layer("corridors", land, ground => F64(ground.corridor.map(at => at + 1) else 0))
+  write_map(sketch(rows))
   write_file("study/study.json", json.encode(Assumptions {
     ranges: numbered(ranges),
     corridors,
@@ -319,9 +314,17 @@ fn write_sketch(
   }))
 }
 
+fn write_map(land: Terrain) {
+  write_layer("habitat", land, ground => ground.habitat)
+  write_layer("prey", land, ground => ground.prey_per_km2)
+  write_layer("barriers", land, ground => ground.barrier)
+  write_layer("ranges", land, ground => F64((ground.place + 1) % (land.range_count + 1)))
+  write_layer("corridors", land, ground => F64(ground.corridor.map(at => at + 1) else 0))
+}
+
 fn write_layer(name: Str, land: Terrain, value_of: fn(Ground) -> F64) {
-  Extent { columns, rows, .. } = land.extent
-  header = "ncols {columns}\nnrows {rows}\nxllcorner 0\nyllcorner 0\ncellsize 10000\n"
+  Extent { columns, rows, cell_metres, .. } = land.extent
+  header = "ncols {columns}\nnrows {rows}\nxllcorner 0\nyllcorner 0\ncellsize {cell_metres}\n"
   write_file("study/{name}.asc", header + land.cells.map(ground => "{value_of(ground)}").join(" "))
 }
 
@@ -994,5 +997,34 @@ test "they die in their own corridor's year, and not in the next one's" with sce
       3,winter,between ranges,0,0,0,5,0,5
       4,spring,between ranges,5,0,5,0,0,0
       """
+  })
+}
+
+// A square of open ground, with A's female in one corner cell and B's male in the opposite one.
+fn write_corners(side: Int, cell_metres: F64, mate_reach_km: F64) {
+  gap = ".".repeat(side - 1)
+  var rows = List.filled(side, "{gap}.")
+  rows[0] = "A{gap}"
+  rows[side - 1] = "{gap}B"
+  var land = sketch(rows.map(row => row[..]))
+  land.extent.cell_metres = cell_metres
+  write_map(land)
+  write_file("study/study.json", json.encode(Assumptions {
+    ranges: numbered([("A", 1, 0), ("B", 0, 1)]),
+    corridors: [],
+    rates: steady_rates(1.0, 1.0),
+    territory: TerritoryNeeds { prey: 2.0 * land.cell_km2() },
+    movement: Movement { mate_reach_km },
+  }))
+}
+
+test "mates 806 m apart are out of a reach of 800 m, and those 24,749 m apart within 24,750 m"
+    with scenarios {
+  with_study(() => {
+    write_corners(20, 30.0, 0.8)
+    expect eventful_rows(run_command("ledger study --years 1")) == ""
+
+    write_corners(8, 2500.0, 24.75)
+    expect eventful_rows(run_command("ledger study --years 1")) == "1,spring,A,1,1,0,0,0,2"
   })
 }
