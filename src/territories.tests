@@ -188,6 +188,42 @@ fn patchy_land(edit rng: random.Rng) -> Terrain {
   land
 }
 
+// The shortest walk to each cell, found by trying every step until none shortens any.
+fn plain_metres(land: Terrain, start: Cell) -> List<F64> {
+  var metres = List.filled(land.cells.size, F64.infinity())
+  metres[start] = 0.0
+  loop {
+    before = copy metres
+    for from in 0..metres.size {
+      for heading in 0..8 {
+        step = land.step(from, heading) else continue
+        length = land.extent.cell_metres * F64(1 + heading % 2).sqrt()
+        metres[step.to] = min(metres[step.to], metres[from] + length)
+      }
+    }
+
+    if metres == before { return metres }
+  }
+}
+
+test "reach is the shortest walk, to a millionth, in cells of any size" (seed: u64) {
+  var rng = random.new(seed)
+  cell_metres = each(1.0, 1e6, 1e6.pow(rng.float()))
+  land = with_cell_metres(patchy_land(edit rng), cell_metres)
+  territories = carve(land, TerritoryNeeds { prey: 3.0 * land.cell_km2(), max_km2: 1e9 })
+  cores = territories.all.map(territory => territory.core)
+  if cores.is_empty() { return }
+
+  hers = rng.below(cores.size)
+  metres = plain_metres(land, cores[hers])
+
+  // A study can't give a reach of over 40,000 km.
+  walks = cores.map(core => metres[core]).filter(walk => walk <= 4e7)
+  limit = walks[rng.below(walks.size)] * (1.0 - each(0.0, 0.999e-6, 1.001e-6))
+  near = territories.reach(land, limit / 1000.0)[hers]
+  for his, core in cores { expect near.has(his) == (metres[core] <= limit * 1.000001) }
+}
+
 // Gives every cell its turn as a core, richest first, and returns each cell's territory.
 fn plain_carve(take land: Terrain, prey: F64, most_cells: Int) -> List<TerritoryId?> {
   for edit ground in land.cells {
