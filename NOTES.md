@@ -5,7 +5,8 @@ None.
 
 ## Rules that must always hold
 1. Every range's count reconciles exactly with its births, deaths, arrivals and departures.
-2. A female breeds only when she holds a territory within reach of an adult male.
+2. A female breeds only when she holds a territory within reach of an adult male. Mates are within
+   reach just when the shortest walk between their cores meets the limit, to within a millionth.
 3. Corridors whose effects can't be separated from trial noise are reported as tied, however few
    futures differ. So are such plans, and neither beats the other.
 4. No two females, and no two males, ever hold the same territory.
@@ -19,7 +20,7 @@ None.
    their costs or the command.
 10. Until a corridor's year comes, a future with it closed is the same, cat for cat, as with it open.
 11. A study that gives no year above 1 gets exactly the answers that it got before corridors had
-    years.
+    years, except where measuring walks to within a millionth changes them. The example's don't change.
 
 ## Other rules that a user would notice
 - A season has deaths in closing corridors, then births, then other deaths, then cubs leaving, then
@@ -39,8 +40,7 @@ None.
   area. If one falls short, the nearest hundredth of the cells that it reached lose their turn.
 - The diary numbers territories in the order that the future's layout made them, so a number may
   mean other ground in another future.
-- A territory's prey, habitat or area, or a mate's distance, meets its limit if it's within a
-  millionth of it.
+- A territory's prey, habitat or area meets its limit if it's within a millionth of it.
 - A range whose territories hold a quarter more prey than they need, to within a millionth, gets no
   warning of large cells. Nor does one with no territories.
 - Those warnings are printed even if the study is then refused for starting too many cats, since

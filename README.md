@@ -206,8 +206,8 @@ These are proved for every run that finishes. It isn't proved that none crashes.
 
 **Breeding and territories**
 - A cub is born only to an adult female with a territory, when an adult male holds one that's listed
-  as within reach of it. Measuring that reach, round barriers and closed corridors, is only tested,
-  and can be out by about 1% in cells of 30 m (see [REVIEWS.md](REVIEWS.md)).
+  as within reach of it. Measuring that reach, round barriers and closed corridors, is only tested:
+  to within a millionth, in cells from 1 m to 1,000 km.
 - Every such female is found, once. A range is pairless just when none lives there, and vacant just
   when no cat there holds a territory. Counting pairless years, emptyings and resettlements from
   that is only tested.
@@ -255,8 +255,8 @@ the seed's.
 Only tested, besides: reading a study; dividing it into territories; the warning of large cells; the
 rates, litters, ages and lengths of walks; that closing a corridor which no cat can reach changes
 nothing; that a future doesn't depend on the corridors' order, their costs or the command; that it's
-the same, cat for cat, until a corridor's year; that a study with no year above 1 gets the answers
-that it did before corridors had years; and printing the text, JSON, ledger and diary.
+the same, cat for cat, until a corridor's year; that the example gets the answers that it did before
+corridors had years; and printing the text, JSON, ledger and diary.
 src/audit.tests replays futures on generated maps with its own books and distances, and checks both
 what happened and what had to. src/forecast.tests works out a forecast's totals, harms and noise
 again, the plain way. src/protection.tests does the same for plans, and src/territories.tests for

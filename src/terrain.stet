@@ -118,6 +118,11 @@ pub fn Terrain.closing(self, corridors: [Size]) -> Terrain {
   Terrain { extent: @extent, cells, range_count: @range_count }
 }
 
+// A search adds up whole numbers, so that equally long walks tie exactly. These are the costs of a
+// straight step and a slanting one, whose ratio is as close to √2 as a float can tell.
+const straight_cost: u32 = 93_222_358
+const slanting_cost: u32 = 131_836_323
+
 // Visits the cells that can be walked to from `start`, nearest first, with the metres to each,
 // until `visit` returns false. `search` is only working memory, which is costly to make each time.
 pub fn Terrain.spread(
@@ -125,16 +130,18 @@ pub fn Terrain.spread(
   edit search: graph.Search,
   start: Cell,
   may_enter: fn(Cell) -> Bool,
-  visit: fn(Cell, Int) -> Bool,
+  visit: fn(Cell, F64) -> Bool,
 ) {
+  metres_per_cost = @extent.cell_metres / F64(straight_cost)
+
   // allow(slow-guard): the list of starts has only one item.
   search.start([graph.Step { to: start, cost: 0 }])
-  while search.next() is some((cell, metres)) and visit(cell, metres) {
+  while search.next() is some((cell, total)) and visit(cell, F64(total) * metres_per_cost) {
     for heading in 0..8 {
       step = @step(cell, heading) else continue
       if not may_enter(step.to) { continue }
-      length = @step_metres(heading).round().to_int() else panic("a cell's size is bounded")
-      _ = search.relax(graph.Step { to: step.to, cost: u32(length) })
+      cost = if heading % 2 == 0 { straight_cost } else { slanting_cost }
+      _ = search.relax(graph.Step { to: step.to, cost })
     }
   }
 }

@@ -30,16 +30,16 @@ test "corridors that are closed together leave no gap where their corners meet" 
 
 test "spreading measures the way round a barrier" {
   land = sketch([".#.", "..."])
-  var search = graph.Search.new(6), seen = List<(Cell, Int)>()
+  var search = graph.Search.new(6), seen = List<(Cell, Text)>()
   land.spread(
     edit search,
     0,
     cell => cell != 5,
     (cell, metres) => {
-      seen.push((cell, metres))
+      seen.push((cell, metres.to_fixed(3)))
       true
     },
   )
 
-  expect seen == [(0, 0), (3, 10_000), (4, 14_142), (2, 28_284)]
+  expect seen == [(0, "0.000"), (3, "10000.000"), (4, "14142.136"), (2, "28284.271")]
 }

@@ -116,7 +116,7 @@ pub fn Territories.reach(self, land: Terrain, reach_km: Kilometres) -> Reach {
       territory.core,
       _ => true,
       (cell, metres) => {
-        if not is_at_least(reach_km * 1000.0, F64(metres)) { return false }
+        if not is_at_least(reach_km * 1000.0, metres) { return false }
         if @by_cell[cell] is some(id) and @all[id].core == cell { near.push(id) }
         true
       },
