@@ -18,6 +18,23 @@ test "the spellings of different exporters are accepted" {
   expect parse("{header}NODATA_value nan\nnan 2 3 4").values == [none, 2.0, 3.0, 4.0]
 }
 
+fn each_nan() -> Text { "{each("", "-", "+")}{each("nan", "NaN", "NAN", "nAn")}" }
+
+test "under a mark of nan, every spelling of it means no data" {
+  expect parse("{header}NODATA_value {each_nan()}\n{each_nan()} 2 -9999 4").values
+    == [none, 2.0, -9999.0, 4.0]
+}
+
+test "under any other mark, nan is refused" {
+  mark = each("", "NODATA_value -9999", "NODATA_value inf", "NODATA_value NA")
+  expect refusal("{header}{mark}\n1 {each_nan()} 3 4") == "row 1, column 2 isn't a number"
+}
+
+test "a mark of nan excuses no other word" {
+  word = each("inf", "-Infinity", "--nan", "nano", "NA")
+  expect refusal("{header}NODATA_value nan\n1 {word} 3 4") == "row 1, column 2 isn't a number"
+}
+
 test "grids line up only if they cover the same ground" {
   extent = parse("{header}1 2 3 4").extent
   centred = header.replace("xllcorner 0", "xllcenter 500.001")

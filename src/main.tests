@@ -1028,3 +1028,12 @@ test "mates 806 m apart are out of a reach of 800 m, and those 24,749 m apart wi
     expect eventful_rows(run_command("ledger study --years 1")) == "1,spring,A,1,1,0,0,0,2"
   })
 }
+
+test "cells of -nan and NaN keep mates apart, where the mark for no data is nan" with scenarios {
+  with_study(() => {
+    write_sketch(["A..B"], [("Alt", 1, 0), ("Bel", 0, 1)], [], 40.0, steady_rates(1.0, 1.0))
+    header = "ncols 4\nnrows 1\nxllcorner 0\nyllcorner 0\ncellsize 10000\nNODATA_value nan\n"
+    write_file("study/habitat.asc", "{header}1 -nan NaN 1\n")
+    expect eventful_rows(run_command("ledger study --years 1")) == ""
+  })
+}
