@@ -142,6 +142,9 @@ which QGIS and ArcGIS export, must cover the same cells, in a projection measure
 | ranges.asc | the id of its range, or 0 | 0 |
 | corridors.asc | the id of its corridor, or 0 | 0 |
 
+If a grid's `NODATA_value` is `nan`, with either sign and in any case, every such spelling in its
+cells means no data. Under any other mark, they're refused.
+
 Closing a corridor makes its cells impassable. Cats may still walk round it, so draw it across the
 whole pass. A partial barrier doesn't keep mates apart: a fence that turns back 99% of cats stops no
 litter, and only a solid one, of 1, does. study.json has the rest:

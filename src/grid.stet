@@ -66,13 +66,12 @@ pub fn parse(text: Str) -> Grid {
     }
   }
 
-  // The mark is compared as a word too, since GDAL may write it as nan.
   no_data_word: Str = header.fields.get("nodata_value") else "-9999"
   no_data = no_data_word.to_float()
   var values = List<F64?>()
   for cell, word in body {
     value = word.to_float()
-    if value is none and word != no_data_word {
+    if value is none and not is_same_mark(word, no_data_word) {
       fail Malformed { reason: "{extent.position(cell)} isn't a number" }
     }
 
@@ -81,6 +80,11 @@ pub fn parse(text: Str) -> Grid {
 
   Grid { extent, values }
 }
+
+// A mark needn't be a number. GDAL may write it as nan, and spell that differently in the cells.
+fn is_same_mark(word: Str, mark: Str) -> Bool { word == mark or (is_nan(word) and is_nan(mark)) }
+
+fn is_nan(word: Str) -> Bool { word.bytes.to_inf_or_nan() is some(value) and value.is_nan() }
 
 // Names a cell for people, counting from 1 at the north-west corner.
 pub fn Extent.position(self, cell: Size) -> Text {
