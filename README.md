@@ -177,6 +177,11 @@ A cell is never split, so use cells much smaller than a territory. If, in any la
 territories hold on average over a quarter more prey than they need, every command warns of that
 range on standard error.
 
+**But don't go below 1 km.** In smaller cells, speckle in habitat can shorten walks and understate
+harms, since a cat may veer at each slightly poorer cell. With the example in 250 m cells, ±20%
+speckle took about 30% off Juniper Gap's harm, and averaging that map into 1 km cells brought it
+back. So when cells are under 1 km, every command warns once, and advises averaging to 1 km cells.
+
 No input says where territories really lie. Equally rich or equally near cells can take their turns
 from any corner, by rows or by columns, and those eight orders give eight layouts. Futures take them
 in turn, whatever the seed, so future 9 has the layout of future 1. A future keeps its layout under

@@ -1037,3 +1037,29 @@ test "cells of -nan and NaN keep mates apart, where the mark for no data is nan"
     expect eventful_rows(run_command("ledger study --years 1")) == ""
   })
 }
+
+fn each_command() -> Text {
+  command = each(
+    "rank study --futures 1",
+    "rank study --futures 1 --json",
+    "protect study --budget 1 --futures 1",
+    "ledger study",
+    "follow study",
+  )
+  "{command} --years 1"
+}
+
+const speckle_warning = "leopards: warning: in cells under 1 km, speckle in habitat can shorten walks and understate harms: try averaging to 1 km cells\n"
+
+test "every command warns once of speckle in cells under 1 km, and prints what it would have"
+    with scenarios {
+  (command, cell_metres) = (each_command(), each(30.0, 999.9))
+  with_study(() => {
+    write_corners(2, 1000.0, 25.0)
+    quiet = run_command(command)
+    expect quiet.exit_code == 0 and quiet.stderr == ""
+
+    write_corners(2, cell_metres, 25.0)
+    expect run_command(command) == CommandResult { ..quiet, stderr: speckle_warning }
+  })
+}

@@ -50,6 +50,7 @@ pub fn Study.new(take assumed: Assumptions, take land: Terrain, warn: fn(Str)) -
     }
   }
 
+  warn_of_map(land, warn)
   carved = layouts.carve_all(land, assumed.territory)
 
   // These come first, since large cells may be why a range has no room for its cats.
@@ -76,6 +77,15 @@ pub fn Study.new(take assumed: Assumptions, take land: Terrain, warn: fn(Str)) -
   }
 
   Study { assumptions: assumed, land, layouts: carved }
+}
+
+// Warns of what can make a corridor look cheaper to lose than it is.
+fn warn_of_map(land: Terrain, warn: fn(Str)) {
+  if land.extent.cell_metres < 1000.0 {
+    warn(
+      "in cells under 1 km, speckle in habitat can shorten walks and understate harms: try averaging to 1 km cells"
+    )
+  }
 }
 
 // The number of territories that a range has whichever of the layouts a future takes.
