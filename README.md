@@ -147,7 +147,16 @@ cells means no data. Under any other mark, they're refused.
 
 Closing a corridor makes its cells impassable. Cats may still walk round it, so draw it across the
 whole pass. A partial barrier doesn't keep mates apart: a fence that turns back 99% of cats stops no
-litter, and only a solid one, of 1, does. study.json has the rest:
+litter, and only a solid one, of 1, does.
+
+A corridor that's drawn shut looks free to lose. So, with every corridor open, take those of its
+cells that a cat can enter. If there are none, or a cat couldn't walk between them all without
+leaving the corridor, every command warns of it once on standard error, and carries on. Partial
+barriers don't count. A slantwise pass one cell wide is shut if it has no data or solid barriers on
+both sides, so draw it two cells wide. **A pass that's drawn short, or blocked only at its end, gets
+no warning,** so check its ends yourself.
+
+study.json has the rest:
 
 | Key | Meaning | Default |
 |-|-|-|
@@ -260,7 +269,7 @@ These are proved for every run that finishes. It isn't proved that none crashes.
 The compiler also checks that `rank`'s and `protect`'s figures use no clock, and no randomness but
 the seed's.
 
-Only tested, besides: reading a study; dividing it into territories; the warning of large cells; the
+Only tested, besides: reading a study; dividing it into territories; all three kinds of warning; the
 rates, litters, ages and lengths of walks; that closing a corridor which no cat can reach changes
 nothing; that a future doesn't depend on the corridors' order, their costs or the command; that it's
 the same, cat for cat, until a corridor's year; that the example gets the answers that it did before

@@ -1063,3 +1063,68 @@ test "every command warns once of speckle in cells under 1 km, and prints what i
     expect run_command(command) == CommandResult { ..quiet, stderr: speckle_warning }
   })
 }
+
+fn shut_warning(corridor: Str) -> Text {
+  "leopards: warning: {corridor} may look free to lose, as no cat can walk all through it: check it for gaps, solid barriers and habitat with no data\n"
+}
+
+// Gives habitat no data wherever this sketch has a #.
+fn write_habitat(rows: [Str]) {
+  write_layer("habitat", sketch(rows), ground => if ground.barrier == 1.0 { -9999.0 } else { 1.0 })
+}
+
+test "a slantwise pass between cells with no data is warned of, and still ranked" with scenarios {
+  with_study(() => {
+    write_sketch(["A0..", "..0B"], [("Alt", 1, 0), ("Bel", 0, 1)], [lost_in(1, "Slant", 1)], 40.0)
+    write_habitat(["..##", "##.."])
+    ranked = run_command("rank study --futures 10 --years 5")
+    expect ranked.exit_code == 0 and ranked.stderr == shut_warning("Slant")
+    expect ranked.stdout.contains("\n1     Slant     0.00  ±0.00  within noise\n")
+  })
+}
+
+test "a pass over habitat with no data is warned of, and still has its plan" with scenarios {
+  with_study(() => {
+    ranges: List<(Str, Int, Int)> = [("Alt", 1, 0), ("Bel", 0, 1), ("Cho", 1, 0)]
+    write_sketch(["A0B1C"], ranges, [lost_in(1, "Ford", 1), lost_in(2, "Glacier", 1)], 25.0)
+    write_habitat(["...#."])
+    ranked = run_command("protect study --budget 1 --futures 10 --years 5")
+    expect ranked.exit_code == 0 and ranked.stderr == shut_warning("Glacier")
+    expect ranked.stdout.contains("""
+      1         Ford          1  +5.00  ±4.00  helps         no
+      2 (tied)  (nothing)     0   0.00  ±0.00  within noise  yes
+      2 (tied)  Glacier       1   0.00  ±0.00  within noise  yes
+      """)
+  })
+}
+
+test "every command warns once of each corridor that's drawn shut, and prints what it would have"
+    with scenarios {
+  command = each_command()
+  with_study(() => {
+    ranges: List<(Str, Int, Int)> = [("Alt", 1, 0), ("Bel", 0, 1)]
+    corridors = [high_pass, low_pass, Corridor { ..lone_gap, safe: true }]
+    write_sketch(["A012B.."], ranges, corridors, 40.0)
+    quiet = run_command(command)
+    expect quiet.exit_code == 0 and quiet.stderr == ""
+
+    write_sketch(["A012B02"], ranges, corridors, 40.0)
+    expect run_command(command)
+      == CommandResult { ..quiet, stderr: shut_warning("High Pass") + shut_warning("Lone Gap") }
+  })
+}
+
+test "a misleading map is warned of even if it starts too many cats" with scenarios {
+  with_study(() => {
+    write_sketch(["A0.0"], [("Alt", 1, 0)], [high_pass], 25.0)
+    var land = sketch(["A0.0"])
+    land.extent.cell_metres = 500.0
+    write_map(land)
+    expect run_command(`follow study --close "High Pass"`) == CommandResult {
+      exit_code: 1,
+      stderr: speckle_warning
+        + shut_warning("High Pass")
+        + "leopards: study.json: Alt starts with too many cats: its territories hold 0 of each sex\n",
+    }
+  })
+}

@@ -1,5 +1,5 @@
 // Puts a study's files together, and refuses those that don't agree with each other.
-import ./assumptions { Assumptions, Code, Fraction }
+import ./assumptions { Assumptions, Code, Corridor, Fraction }
 import ./grid { Extent, Grid }
 import ./layouts
 import ./terrain { Cell, Ground, Place, Terrain }
@@ -50,7 +50,7 @@ pub fn Study.new(take assumed: Assumptions, take land: Terrain, warn: fn(Str)) -
     }
   }
 
-  warn_of_map(land, warn)
+  warn_of_map(land, assumed.corridors, warn)
   carved = layouts.carve_all(land, assumed.territory)
 
   // These come first, since large cells may be why a range has no room for its cats.
@@ -80,11 +80,19 @@ pub fn Study.new(take assumed: Assumptions, take land: Terrain, warn: fn(Str)) -
 }
 
 // Warns of what can make a corridor look cheaper to lose than it is.
-fn warn_of_map(land: Terrain, warn: fn(Str)) {
+fn warn_of_map(land: Terrain, corridors: [Corridor], warn: fn(Str)) {
   if land.extent.cell_metres < 1000.0 {
     warn(
       "in cells under 1 km, speckle in habitat can shorten walks and understate harms: try averaging to 1 km cells"
     )
+  }
+
+  for at, corridor in corridors {
+    if land.is_drawn_shut(at) {
+      warn(
+        "{corridor.name} may look free to lose, as no cat can walk all through it: check it for gaps, solid barriers and habitat with no data"
+      )
+    }
   }
 }
 

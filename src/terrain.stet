@@ -145,3 +145,22 @@ pub fn Terrain.spread(
     }
   }
 }
+
+// Whether a cat can enter none of this corridor's cells, or can't walk between all those that it
+// can enter without leaving the corridor.
+pub fn Terrain.is_drawn_shut(self, corridor: Size) -> Bool {
+  is_way = @cells.map(ground => ground.corridor == corridor and ground.barrier < solid)
+  start = is_way.find(true) else return true
+  var search = graph.Search.new(@cells.size), reached = 0
+  @spread(
+    edit search,
+    start,
+    cell => is_way[cell],
+    (_, _) => {
+      reached += 1
+      true
+    },
+  )
+
+  reached < is_way.count(is_in => is_in)
+}

@@ -13,7 +13,10 @@ shutil.copytree(Path(__file__).resolve().parent.parent / "examples" / STUDY, STU
 
 
 def run(command, *options):
-    return subprocess.check_output([os.environ["PROGRAM"], command, STUDY, *options], text=True)
+    arguments = [os.environ["PROGRAM"], command, STUDY, *options]
+    finished = subprocess.run(arguments, capture_output=True, text=True)
+    assert (finished.returncode, finished.stderr) == (0, ""), finished.stderr
+    return finished.stdout
 
 
 def check_ranking():
