@@ -1,6 +1,6 @@
 import random
 import ./layouts
-import ./sketches { moved, sketch }
+import ./sketches { moved, sketch, thin_land }
 
 // A sketch's cell has 100 km² and 200 prey.
 fn count(rows: [Str], needs: TerritoryNeeds) -> Int { carve(sketch(rows), needs).all.size }
@@ -224,19 +224,20 @@ test "reach is the shortest walk, to a millionth, in cells of any size" (seed: u
   for his, core in cores { expect near.has(his) == (metres[core] <= limit * 1.000001) }
 }
 
-// Gives every cell its turn as a core, richest first, and returns each cell's territory.
+// Grows a whole patch from each core in its turn, richest first, and returns each cell's territory.
 fn plain_carve(take land: Terrain, prey: F64, most_cells: Int) -> List<TerritoryId?> {
   for edit ground in land.cells {
     if ground.corridor is not none { ground.barrier = 1.0 }
   }
 
   var by_cell: List<TerritoryId?> = List.filled(land.cells.size, none), found = 0
-  var search = graph.Search.new(land.cells.size)
+  var search = graph.Search.new(land.cells.size), passed_over = Set<Cell>()
   turns =
     List.filled_by(land.cells.size, cell => cell).sorted_by(cell => -land.cells[cell].prey_per_km2)
   for core in turns {
     terrain.Ground { place, barrier, .. } = land.cells[core]
     if by_cell[core] is not none or place == land.between_ranges() or barrier == 1.0 { continue }
+    if passed_over.has(core) { continue }
 
     var nearest = List<Cell>()
     land.spread(
@@ -245,15 +246,21 @@ fn plain_carve(take land: Terrain, prey: F64, most_cells: Int) -> List<Territory
       cell => by_cell[cell] is none and land.cells[cell].place == place,
       (cell, _) => {
         nearest.push(cell)
-        true
+        nearest.size < most_cells
       },
     )
 
-    for size in 1..=min(most_cells, nearest.size) {
-      if nearest[..size].sum(cell => 100.0 * land.cells[cell].prey_per_km2) < prey { continue }
+    var size = 0, gathered = 0.0
+    while size < nearest.size and gathered < prey {
+      gathered += 100.0 * land.cells[nearest[size]].prey_per_km2
+      size += 1
+    }
+
+    if gathered < prey {
+      passed_over.extend(nearest[..size / 100])
+    } else {
       for cell in nearest[..size] { by_cell[cell] = found }
       found += 1
-      break
     }
   }
 
@@ -270,6 +277,18 @@ test "every cell that can be a territory's core in its turn becomes one" (seed: 
     expect carve(land, TerritoryNeeds { prey, max_km2: 100.0 * F64(most_cells) }).by_cell
       == plain_carve(land, prey, most_cells)
   }
+}
+
+test "on thin ground with a few meadows, large territories are the plain way's too" (seed: u64) {
+  var rng = random.new(seed)
+  land = thin_land(edit rng, 32)
+  most_cells = rng.between(20, 420)
+
+  // That's a little more than the thin ground has by itself.
+  thin = land.cells.map(ground => ground.prey_per_km2).sorted_by(prey => prey)[0]
+  prey = 100.0 * (thin * F64(most_cells) + F64(rng.between(1, 60)))
+  expect carve(land, TerritoryNeeds { prey, max_km2: 100.0 * F64(most_cells) }).by_cell
+    == plain_carve(land, prey, most_cells)
 }
 
 // Lists each cell that's in a territory with that territory's core, by where they were at first.

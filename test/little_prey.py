@@ -4,7 +4,9 @@
 The map is one square range in cells of 100 m. An argument sets the number of cells along its side.
 """
 import json
+import math
 import os
+import random
 import subprocess
 import sys
 from pathlib import Path
@@ -39,11 +41,24 @@ for name, value in {"ranges": 1, "corridors": 0, "barriers": 0}.items():
 
 # A territory needs 0.4 prey per km².
 RICH = SIDE * 3 // 10
+random.seed(1)
+meadows = [(random.randrange(SIDE), random.randrange(SIDE)) for _ in range(8)]
 rich = seconds(lambda x, y: 1.2)
 poor = {
     "bare": seconds(lambda x, y: 1.2 if y < RICH else 0),
     "thin": seconds(lambda x, y: 1.2 if y < RICH else 0.3),
+    "just too thin": seconds(lambda x, y: 1.2 if x + y < 2 * RICH else 0.39),
+    "uneven": seconds(lambda x, y: 1.2 if x < RICH else random.randrange(39) / 100),
+    "meadows": seconds(lambda x, y: 2 if any(math.dist((x, y), at) < 70 for at in meadows) else 0.1),
+    "holes": seconds(lambda x, y: 1.2 if y < RICH else 0.3, lambda x, y: int(random.random() < 0.9)),
+    "pockets": seconds(
+        lambda x, y: 1.2 if y < RICH else 0.3, lambda x, y: int(y < RICH or min(x % 200, y % 200) > 0)
+    ),
 }
 times_as_long = {name: round(taken / rich, 1) for name, taken in poor.items()}
 print(times_as_long)
-assert max(times_as_long.values()) <= 2
+
+# These two have many cores that only just fall short, and each of those needs its whole search.
+limits = {"uneven": 4, "meadows": 4}
+for name, ratio in times_as_long.items():
+    assert ratio <= limits.get(name, 2), name
