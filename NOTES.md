@@ -1,7 +1,10 @@
 # Notes
 
 ## Open questions
-None.
+- Does "no territory may be lost for speed" also end the older rule, below, that the nearest hundredth
+  of a failed core's cells lose their turn? That can miss a territory which only just fits, and only
+  from one of those cells. For now it stays, since uneven ground in small cells would take hours
+  without it, and rule 12 covers every other shortcut.
 
 ## Rules that must always hold
 1. Every range's count reconciles exactly with its births, deaths, arrivals and departures.
@@ -20,7 +23,10 @@ None.
    their costs or the command.
 10. Until a corridor's year comes, a future with it closed is the same, cat for cat, as with it open.
 11. A study that gives no year above 1 gets exactly the answers that it got before corridors had
-    years, except where measuring walks to within a millionth changes them. The example's don't change.
+    years, except where measuring walks to within a millionth changes them. The example's
+    don't change.
+12. The territories are just those that growing a whole patch from each core in its turn would give.
+    Ruling a core out more quickly never loses or moves one.
 
 ## Other rules that a user would notice
 - A season has deaths in closing corridors, then births, then other deaths, then cubs leaving, then

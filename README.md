@@ -191,6 +191,13 @@ harms, since a cat may veer at each slightly poorer cell. With the example in 25
 speckle took about 30% off Juniper Gap's harm, and averaging that map into 1 km cells brought it
 back. So when cells are under 1 km, every command warns once, and advises averaging to 1 km cells.
 
+Ground that's bare, or too thin in prey throughout, takes little longer to divide than rich ground.
+**Uneven ground stays slow** if it has too little prey on the whole, but is dotted with cells, herds
+or meadows above the density that a territory needs, which by default is 0.4 per km². A range 200 km
+square in 100 m cells, with 70% of it speckled from 0 to 0.6, delays every command by about 2 minutes
+on four cores. With an even 0 or 0.3 there, it's 8 seconds. In 1 km cells, even a whole country of
+such speckle takes only about 15 seconds.
+
 No input says where territories really lie. Equally rich or equally near cells can take their turns
 from any corner, by rows or by columns, and those eight orders give eight layouts. Futures take them
 in turn, whatever the seed, so future 9 has the layout of future 1. A future keeps its layout under
@@ -277,4 +284,4 @@ corridors had years; and printing the text, JSON, ledger and diary.
 src/audit.tests replays futures on generated maps with its own books and distances, and checks both
 what happened and what had to. src/forecast.tests works out a forecast's totals, harms and noise
 again, the plain way. src/protection.tests does the same for plans, and src/territories.tests for
-territories.
+territories and for the walks between them.

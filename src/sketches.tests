@@ -33,8 +33,8 @@ pub fn sketch(rows: [Str]) -> Terrain {
   Terrain { extent, cells, range_count }
 }
 
-// One range with walls and gaps, up to `longest_side` cells each way. It has 0 or 1 prey per km², but
-// for a few small meadows.
+// One range with walls and gaps, up to `longest_side` cells each way. It has 0 or 1 prey per km²,
+// but for a few small meadows.
 pub fn thin_land(edit rng: Rng, longest_side: Int) -> Terrain {
   marks = "AAAAAAAAAAAAAAAA.#.#.#.#"[..rng.between(16, 24)]
   columns = rng.between(longest_side / 2, longest_side)
@@ -47,8 +47,10 @@ pub fn thin_land(edit rng: Rng, longest_side: Int) -> Terrain {
   meadows = List.filled_by(rng.between(1, 12), _ => (rng.below(land.cells.size), rng.between(1, 3)))
   for cell, edit ground in land.cells {
     extra = meadows.count(((middle, radius)) => {
-      (cell / columns - middle / columns).abs() + (cell % columns - middle % columns).abs() <= radius
+      (cell / columns - middle / columns).abs() + (cell % columns - middle % columns).abs()
+        <= radius
     })
+
     ground.prey_per_km2 = F64(thin + extra)
   }
 

@@ -1,6 +1,7 @@
 // Divides the ranges into territories by their prey, and finds which are within reach of which.
 import graph
 import ./assumptions { Kilometres, TerritoryNeeds }
+import ./survey { Survey }
 import ./terrain { Cell, Place, Terrain, solid }
 
 // A position in the list of all territories.
@@ -40,32 +41,61 @@ pub fn carve(take land: Terrain, needs: TerritoryNeeds) -> Territories {
   var territories = Territories { all: [], by_cell: List.filled(land.cells.size, none) }
   var search = graph.Search.new(land.cells.size)
   var was_tried = List.filled(land.cells.size, false)
+  most_cells = largest_size(land, needs)
+  var surveyed = Survey.new(land, most_cells)
   for core in cores {
     if not is_free[core] or was_tried[core] { continue }
-    patch = grow(land, needs, is_free, core, edit search)
-    if not is_at_least(patch.prey, needs.prey) {
-      // The nearest hundredth would reach much the same ground, and trying it all would take hours
-      // in small cells. A core any further off may well reach prey that this one missed.
-      for cell in patch.cells.first_items(patch.cells.size / 100) { was_tried[cell] = true }
+
+    // A core that's sure to fall short is only grown far enough to find the cells that lose their
+    // turn. So the survey saves time, and changes no territory.
+    if surveyed.most_prey(core, is_free) is some(prey) and not is_at_least(prey, needs.prey) {
+      nearest = grow(land, needs.prey, turns_lost(most_cells), is_free, core, edit search)
+      for cell in nearest.cells { was_tried[cell] = true }
       continue
     }
 
-    for cell in patch.cells {
-      is_free[cell] = false
-      territories.by_cell[cell] = territories.all.size
+    patch = grow(land, needs.prey, most_cells, is_free, core, edit search)
+    if is_at_least(patch.prey, needs.prey) {
+      for cell in patch.cells { territories.by_cell[cell] = territories.all.size }
+      territories.all.push(Territory { core, range: land.cells[core].place, prey: patch.prey })
+      surveyed.forget_spans()
+    } else if patch.cells.size == most_cells {
+      for cell in patch.cells[..turns_lost(most_cells)] { was_tried[cell] = true }
+      surveyed.learn(patch.cells, patch.metres)
+      continue
     }
 
-    territories.all.push(Territory { core, range: land.cells[core].place, prey: patch.prey })
+    // This is now a territory, or else it's a whole pocket of ground that's too poor to have one.
+    for cell in patch.cells {
+      is_free[cell] = false
+      surveyed.forget_prey(cell)
+    }
   }
 
   territories
 }
 
-type Patch { cells: List<Cell> = [], prey: F64 = 0.0 }
+// The most cells that a territory on this map may have.
+fn largest_size(land: Terrain, needs: TerritoryNeeds) -> Size {
+  for size in 0..land.cells.size {
+    if not is_at_least(needs.max_km2, F64(size + 1) * land.cell_km2()) { return size }
+  }
+
+  land.cells.size
+}
+
+// When a core falls short, the nearest hundredth of its patch would reach much the same ground, and
+// trying it all would take hours in small cells. A core any further off may well reach prey that
+// this one missed.
+fn turns_lost(patch_size: Size) -> Size { patch_size / 100 }
+
+// The cells are nearest first, and `metres` has the walk from the core to each.
+type Patch { cells: List<Cell> = [], metres: List<F64> = [], prey: F64 = 0.0 }
 
 fn grow(
   land: Terrain,
-  needs: TerritoryNeeds,
+  needed_prey: F64,
+  most_cells: Size,
   is_free: [Bool],
   core: Cell,
   edit search: graph.Search,
@@ -76,14 +106,13 @@ fn grow(
     edit search,
     core,
     cell => is_free[cell] and land.cells[cell].place == range,
-    (cell, _) => {
-      if not is_at_least(needs.max_km2, F64(patch.cells.size + 1) * land.cell_km2()) {
-        return false
-      }
+    (cell, metres) => {
+      if patch.cells.size == most_cells { return false }
 
       patch.cells.push(cell)
+      patch.metres.push(metres)
       patch.prey += land.cells[cell].prey_per_km2 * land.cell_km2()
-      not is_at_least(patch.prey, needs.prey)
+      not is_at_least(patch.prey, needed_prey)
     },
   )
 

@@ -291,6 +291,24 @@ test "on thin ground with a few meadows, large territories are the plain way's t
     == plain_carve(land, prey, most_cells)
 }
 
+// The cores on one bare row of cells, where each herd is a cell and its prey per km².
+fn cores_among(herds: [(Cell, F64)], prey: F64, most_cells: Int) -> List<Cell> {
+  var land = sketch(["a".repeat(1000)])
+  for (cell, density) in herds { land.cells[cell].prey_per_km2 = density }
+  carved = carve(land, TerritoryNeeds { prey, max_km2: 100.0 * F64(most_cells) })
+  expect carved.by_cell == plain_carve(land, prey, most_cells)
+  carved.all.map(territory => territory.core)
+}
+
+test "a core that couldn't reach enough prey can, once a territory hems it in" {
+  expect cores_among([(30, 5.0), (70, 5.0), (72, 1.0), (111, 9.0)], 1000.0, 41) == [50, 71]
+}
+
+test "cores that are far from any prey pass over their nearest hundredth, as others do" {
+  first = each(400..403)
+  expect cores_among([(first, 1.0), (first + 480, 1.0)], 200.0, 500).size == 1
+}
+
 // Lists each cell that's in a territory with that territory's core, by where they were at first.
 fn cells_and_cores(layout: Territories, origins: [Cell]) -> List<(Cell, Cell)> {
   var found = List<(Cell, Cell)>()

@@ -21,7 +21,7 @@ study = {
 with open("poor/study.json", "w") as file:
     json.dump(study, file)
 
-# It takes about 15 s on four cores. Searching from every cell would take about half an hour.
+# It takes under a second. Searching from every cell would take about half an hour.
 command = [os.environ["PROGRAM"], "rank", "poor", "--futures", "1", "--json"]
 forecast = json.loads(subprocess.check_output(command, timeout=90))
 assert forecast["ranges"][0]["territories"] == 0
