@@ -1,10 +1,10 @@
 # Notes
 
 ## Open questions
-- Does "no territory may be lost for speed" also end the older rule, below, that the nearest hundredth
-  of a failed core's cells lose their turn? That can miss a territory which only just fits, and only
-  from one of those cells. For now it stays, since uneven ground in small cells would take hours
-  without it, and rule 12 covers every other shortcut.
+- Does "no territory may be lost for speed" also end the older rule, below, that the nearest
+  hundredth of a failed core's cells lose their turn? That can miss a territory which only just
+  fits, and only from one of those cells. For now it stays, since uneven ground in small cells would
+  take hours without it, and rule 12 covers every other shortcut.
 
 ## Rules that must always hold
 1. Every range's count reconciles exactly with its births, deaths, arrivals and departures.
@@ -52,7 +52,7 @@
 - Those warnings are printed even if the study is then refused for starting too many cats, since
   large cells may be the reason. So are the warnings of speckle and of corridors that are drawn shut,
   which come before them.
-- Cells get the warning of speckle if they're under 1,000 m by any amount, even where habitat is even.
+- Cells get the warning of speckle if they're under 1,000 m by any amount, whatever the habitat.
 - A corridor that's drawn shut gets its warning even if it's safe, or named by `--close`. The cells
   that a cat can enter are those with data for habitat and no solid barrier, whatever is round them.
 - No warning changes standard output or the exit code.

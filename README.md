@@ -86,7 +86,7 @@ With `--json`, that list is `lost_later`, and each item has its `corridor` and `
 name, there's no line and no key.
 
 Harm and Saved count all of the run's years, and none after it. That date takes Juniper Gap's harm
-from +11.62 to +2.22, and a corridor that's lost after the run is ranked with no harm at all. So
+from +11.62 to +2.28, and a corridor that's lost after the run is ranked with no harm at all. So
 choose `--years` to reach well past the losses that you're comparing.
 
 Each different year among the corridors that are closed together needs its own copy of the map. For

@@ -53,7 +53,7 @@ pub fn Study.new(take assumed: Assumptions, take land: Terrain, warn: fn(Str)) -
   warn_of_map(land, assumed.corridors, warn)
   carved = layouts.carve_all(land, assumed.territory)
 
-  // These come first, since large cells may be why a range has no room for its cats.
+  // These come before the refusals, since large cells may be why a range has no room for its cats.
   for place, range in assumed.ranges {
     if carved.any(layout => layout.have_excess_prey(place, assumed.territory)) {
       warn(

@@ -52,7 +52,8 @@ poor = {
     "meadows": seconds(lambda x, y: 2 if any(math.dist((x, y), at) < 70 for at in meadows) else 0.1),
     "holes": seconds(lambda x, y: 1.2 if y < RICH else 0.3, lambda x, y: int(random.random() < 0.9)),
     "pockets": seconds(
-        lambda x, y: 1.2 if y < RICH else 0.3, lambda x, y: int(y < RICH or min(x % 200, y % 200) > 0)
+        lambda x, y: 1.2 if y < RICH else 0.3,
+        lambda x, y: int(y < RICH or min(x % 200, y % 200) > 0),
     ),
 }
 times_as_long = {name: round(taken / rich, 1) for name, taken in poor.items()}
