@@ -1,21 +1,74 @@
 // These tests run the real main on a simulated machine.
-import server/scenarios { CommandResult, run_command, write_file }
+import server/scenarios { CommandResult, read_file, run_command, write_file }
 import ./assumptions { Assumptions, Corridor, Movement, Range, TerritoryNeeds, UncertainRates }
 import ./grid { Extent }
-import ./sketches { childless, sketch, steady_rates, strip, strip_files }
+import ./sketches { childless, moved, sketch, steady_rates, with_cell_metres, with_prey }
 import ./terrain { Ground, Terrain }
 
-// The folder "strip" holds a study in which a pass leads from West to an empty East.
-fn with_study(scene: fn()) {
-  scenarios.run(main, autostart: false, () => {
-    for name, text in strip_files() { write_file("strip/{name}", text) }
-    scene()
+fn with_program(scene: fn()) { scenarios.run(main, autostart: false, () => scene()) }
+
+// Runs the test once with each command, for one year of the folder "study".
+fn each_command() -> Text {
+  command = each(
+    "rank study --futures 1",
+    "rank study --json",
+    "protect study --budget 1 --futures 1",
+    "ledger study",
+    "follow study",
+  )
+  "{command} --years 1"
+}
+
+// Writes the folder "study". `ranges` has the name, females and males of each range on the map.
+fn write_study(
+  land: Terrain,
+  ranges: [(Str, Int, Int)],
+  corridors: [Corridor] = [],
+  rates: UncertainRates = childless,
+  movement: Movement = Movement {},
+  territory: TerritoryNeeds = TerritoryNeeds {},
+) {
+  // The ids count down in twos, so that one can't pass for a position.
+  listed = List.filled_by(ranges.size, at => {
+    (name, females, males) = ranges[at]
+    Range { id: 2 * (ranges.size - at), name, females, males }
   })
+
+  assumed = Assumptions { ranges: listed, corridors, rates, territory, movement }
+  write_file("study/study.json", json.encode(assumed))
+  write_layer("habitat", land, ground => ground.habitat)
+  write_layer("prey", land, ground => ground.prey_per_km2)
+  write_layer("barriers", land, ground => ground.barrier)
+  write_layer("ranges", land, ground => F64(listed.get(ground.place)?.id else 0))
+  write_layer("corridors", land, ground => F64(ground.corridor.map(at => corridors[at].id) else 0))
+}
+
+fn write_layer(name: Str, land: Terrain, value_of: fn(Ground) -> F64) {
+  Extent { columns, rows, cell_metres, .. } = land.extent
+  header = "ncols {columns}\nnrows {rows}\nxllcorner 0\nyllcorner 0\ncellsize {cell_metres}\n"
+  write_file("study/{name}.asc", header + land.cells.map(ground => "{value_of(ground)}").join(" "))
+}
+
+// Spoils one of the study's files.
+fn replace_in(file: Str, right: Str, wrong: Str) {
+  text = read_file("study/{file}") else panic("the study has been written")
+  expect text.contains(right)
+  write_file("study/{file}", text.replace(right, wrong))
+}
+
+// A pass leads from a thriving West to an empty East, whose one cell has prey to spare.
+fn write_strip() {
+  var land = with_prey(sketch(["AA0B#"]), [2.0, 2.0, 0.0, 3.0, 0.0])
+  land.cells[2].habitat = 0.9
+  land.cells[2].barrier = 0.1
+  pass = Corridor { id: 9, name: "Pass" }
+  write_study(land, [("West", 2, 2), ("East", 0, 0)], [pass], steady_rates(5.0, 1.0))
 }
 
 test "rank reports on the futures that were asked for" with scenarios {
-  with_study(() => {
-    printed = run_command("rank strip --futures 16 --years 4 --seed 3").stdout
+  with_program(() => {
+    write_strip()
+    printed = run_command("rank study --futures 16 --years 4 --seed 3").stdout
     expect printed.starts_with("16 futures of 4 years, seed 3\n")
     expect printed.contains("\n1     Pass      +1.25  ±0.63  loss harms\n")
   })
@@ -23,22 +76,24 @@ test "rank reports on the futures that were asked for" with scenarios {
 
 test "the options' defaults are the documented ones, and agree between the commands"
     with scenarios {
-  with_study(() => {
-    expect run_command("rank strip --years 1").stdout
+  with_program(() => {
+    write_strip()
+    expect run_command("rank study --years 1").stdout
       .starts_with("1,000 futures of 1 year, seed 1\n")
-    expect run_command("rank strip --futures 1").stdout
+    expect run_command("rank study --futures 1").stdout
       .starts_with("1 future of 50 years, seed 1\n")
-    expect run_command("protect strip --budget 0 --years 1").stdout
+    expect run_command("protect study --budget 0 --years 1").stdout
       .starts_with("1,000 futures of 1 year, seed 1, budget 0\n")
-    expect run_command("protect strip --budget 0 --futures 1").stdout
+    expect run_command("protect study --budget 0 --futures 1").stdout
       .starts_with("1 future of 50 years, seed 1, budget 0\n")
-    expect run_command("ledger strip") == run_command("ledger strip --future 1 --years 50 --seed 1")
+    expect run_command("ledger study") == run_command("ledger study --future 1 --years 50 --seed 1")
   })
 }
 
 test "rank gives the same figures as JSON" with scenarios {
-  with_study(() => {
-    printed = run_command("rank strip --futures 16 --years 4 --seed 3 --json").stdout
+  with_program(() => {
+    write_strip()
+    printed = run_command("rank study --futures 16 --years 4 --seed 3 --json").stdout
     found = json.decode<forecast.Forecast>(printed)
     expect found.closures[0].extra_pairless_years.mean == 1.25
     expect json.parse(printed).at("plan").at("seed").int() == 3
@@ -46,29 +101,26 @@ test "rank gives the same figures as JSON" with scenarios {
 }
 
 test "a study needn't have corridors" with scenarios {
-  with_study(() => {
-    write_file("strip/corridors.asc", strip("0 0 0 0 0"))
-    write_file(
-      "strip/study.json",
-      strip_files()["study.json"].replace(`{"id": 9, "name": "Pass"}`, ""),
-    )
-    expect run_command("rank strip --futures 1 --years 1").stdout
+  with_program(() => {
+    write_study(sketch(["AAaB#"]), [("West", 2, 2), ("East", 0, 0)], [], steady_rates(5.0, 1.0))
+    expect run_command("rank study --futures 1 --years 1").stdout
       .ends_with("no corridors to rank.\n")
-    expect run_command("protect strip --budget 1 --futures 1 --years 1").stdout
+    expect run_command("protect study --budget 1 --futures 1 --years 1").stdout
       .contains("Keeping every corridor open saves 0.00 ±0.00.\n")
   })
 }
 
 test "a wrong study exits with 1, and a wrong option with 2" with scenarios {
-  with_study(() => {
-    expect run_command("rank strip --futures 0").exit_code == 2
+  with_program(() => {
+    write_strip()
+    expect run_command("rank study --futures 0").exit_code == 2
     expect run_command("rank nowhere") == CommandResult {
       exit_code: 1,
       stderr: "leopards: \"nowhere/study.json\": no such file or folder\n",
     }
 
-    write_file("strip/prey.asc", strip("2 2 x 2 2"))
-    expect run_command("rank strip") == CommandResult {
+    replace_in("prey.asc", "2 2 0", "2 2 x")
+    expect run_command("rank study") == CommandResult {
       exit_code: 1,
       stderr: "leopards: prey.asc: row 1, column 3 isn't a number\n",
     }
@@ -76,8 +128,9 @@ test "a wrong study exits with 1, and a wrong option with 2" with scenarios {
 }
 
 test "ledger prints each place's books for each season" with scenarios {
-  with_study(() => {
-    lines = run_command("ledger strip --years 2").stdout.lines().map(line => "{line}")
+  with_program(() => {
+    write_strip()
+    lines = run_command("ledger study --years 2").stdout.lines().map(line => "{line}")
     expect lines.size == 1 + 2 * 4 * 3
     expect lines[..5].join("\n") == """
       year,season,range,start,births,deaths,arrivals,departures,end
@@ -90,34 +143,37 @@ test "ledger prints each place's books for each season" with scenarios {
 }
 
 test "follow tells of cats that reach East, unless the pass is closed" with scenarios {
-  with_study(() => {
-    expect run_command("follow strip --years 4").stdout
+  with_program(() => {
+    write_strip()
+    expect run_command("follow study --years 4").stdout
       .contains("claims territory 1 (East, row 1, column 4)")
-    closed = run_command("follow strip --years 4 --close Pass")
+    closed = run_command("follow study --years 4 --close Pass")
     expect closed.stdout.contains("(West") and not closed.stdout.contains("(East")
   })
 }
 
 test "follow can keep to one cat and the births of its cubs" with scenarios {
-  with_study(() => {
-    printed = run_command("follow strip 1 --years 1").stdout
+  with_program(() => {
+    write_strip()
+    printed = run_command("follow study 1 --years 1").stdout
     expect printed.starts_with("Start: female 1 is one of the first adults (West, row 1, column ")
     expect printed.lines().size == 7 and printed.count("is born to female 1 and male") == 5
   })
 }
 
 test "an unknown corridor or cat is refused" with scenarios {
-  with_study(() => {
-    expect run_command("ledger strip --close Ford") == CommandResult {
+  with_program(() => {
+    write_strip()
+    expect run_command("ledger study --close Ford") == CommandResult {
       exit_code: 2,
-      stderr: warning("East") + "leopards: no corridor is named Ford\n",
+      stderr: large_cells_warning("East") + "leopards: no corridor is named Ford\n",
     }
 
-    expect run_command("ledger strip --close Ford --close Pass")
-      == run_command("ledger strip --close Ford")
-    expect run_command("follow strip 15 --years 1") == CommandResult {
+    expect run_command("ledger study --close Ford --close Pass")
+      == run_command("ledger study --close Ford")
+    expect run_command("follow study 15 --years 1") == CommandResult {
       exit_code: 2,
-      stderr: warning("East") + "leopards: this future has no cat 15\n",
+      stderr: large_cells_warning("East") + "leopards: this future has no cat 15\n",
     }
   })
 }
@@ -125,62 +181,31 @@ test "an unknown corridor or cat is refused" with scenarios {
 test "a corridor that's named twice is refused, and so is any other repeated option"
     with scenarios {
   command = each("ledger", "follow")
-  with_study(() => {
-    expect run_command("{command} strip --close Pass --close Ford --close Pass") == CommandResult {
+  with_program(() => {
+    write_strip()
+    expect run_command("{command} study --close Pass --close Ford --close Pass") == CommandResult {
       exit_code: 2,
       stderr: "leopards: --close: names the same corridor twice (see --help)\n",
     }
 
-    expect run_command("{command} strip --years 1 --years 2")
+    expect run_command("{command} study --years 1 --years 2")
       == CommandResult { exit_code: 2, stderr: "leopards: --years was given twice (see --help)\n" }
   })
 }
 
-// Writes the folder "study", in cells of 10 km of perfect habitat, where no cat is born or dies.
-// A / ends each row of a grid. `ranges` has each one's name, females and males.
-fn write_study(
-  prey: Str,
-  range_ids: Str,
-  corridor_ids: Str,
-  ranges: [(Str, Int, Int)],
-  corridors: [Str],
-) {
-  rows = prey.split('/').list()
-  columns = rows[0].words().count()
-  header = "ncols {columns}\nnrows {rows.size}\nxllcorner 0\nyllcorner 0\ncellsize 10000\n"
-  write_file("study/habitat.asc", header + "1 ".repeat(columns * rows.size))
-  write_file("study/barriers.asc", header + "0 ".repeat(columns * rows.size))
-  write_file("study/prey.asc", header + prey.replace("/", "\n"))
-  write_file("study/ranges.asc", header + range_ids.replace("/", "\n"))
-  write_file("study/corridors.asc", header + corridor_ids.replace("/", "\n"))
-  write_file("study/study.json", json.encode(Assumptions {
-    ranges: numbered(ranges),
-    corridors: List.filled_by(corridors.size, at => Corridor { id: at + 1, name: corridors[at] }),
-    rates: childless,
-  }))
-}
-
-fn numbered(ranges: [(Str, Int, Int)]) -> List<Range> {
-  List.filled_by(ranges.size, at => {
-    (name, females, males) = ranges[at]
-    Range { id: at + 1, name, females, males }
-  })
-}
-
 // The male's territory has two cells, and only the nearer female is within reach of its core.
-fn write_mirrored_study(one_end: Str, other_end: Str, between_cells: Str) {
+fn write_mirrored_study(one_end: Str, other_end: Str, right_angles: Int = 0) {
+  land = with_prey(sketch(["A0BB1C"]), [2.0, 0.0, 1.0, 1.0, 0.0, 2.0])
   write_study(
-    "2 0 1 1 0 2".replace(" ", between_cells),
-    "1 0 2 2 0 3".replace(" ", between_cells),
-    "0 1 0 0 2 0".replace(" ", between_cells),
+    moved(land, false, right_angles).land,
     [(one_end, 1, 0), ("Middle", 0, 1), (other_end, 1, 0)],
-    ["{one_end} Pass", "{other_end} Pass"],
+    [Corridor { id: 1, name: "{one_end} Pass" }, Corridor { id: 2, name: "{other_end} Pass" }],
   )
 }
 
 test "passes that mirror each other from west to east are tied" with scenarios {
-  with_study(() => {
-    write_mirrored_study("West", "East", " ")
+  with_program(() => {
+    write_mirrored_study("West", "East")
     expect run_command("rank study --years 1").stdout.contains("""
       1 (tied)  West Pass  +0.50  ±0.05  loss harms
       1 (tied)  East Pass  +0.50  ±0.05  loss harms
@@ -189,8 +214,8 @@ test "passes that mirror each other from west to east are tied" with scenarios {
 }
 
 test "so are those that mirror each other from north to south" with scenarios {
-  with_study(() => {
-    write_mirrored_study("North", "South", "/")
+  with_program(() => {
+    write_mirrored_study("North", "South", right_angles: 1)
     expect run_command("rank study --years 1 --futures 24").stdout.contains("""
       1 (tied)  North Pass  +0.50  ±0.33  loss harms
       1 (tied)  South Pass  +0.50  ±0.33  loss harms
@@ -200,8 +225,8 @@ test "so are those that mirror each other from north to south" with scenarios {
 
 test "a future keeps its layout whatever the seed and the closure, in follow as in rank"
     with scenarios {
-  with_study(() => {
-    write_mirrored_study("West", "East", " ")
+  with_program(() => {
+    write_mirrored_study("West", "East")
     for options in ["", "--seed 5", `--close "East Pass"`] {
       for (future, column) in [(1, 3), (2, 4), (8, 3), (9, 3), (10, 4)] {
         expect run_command("follow study 2 --years 1 --future {future} {options}").stdout
@@ -216,12 +241,13 @@ test "a future keeps its layout whatever the seed and the closure, in follow as 
 
 // Tor has two territories in the first layout, and one in some others.
 fn write_tor(females: Int, males: Int) {
-  write_study("1 1 1/0 1 0", "1 1 1/0 1 0", "0 0 0/0 0 0", [("Tor", females, males)], [])
+  land = with_prey(sketch(["AAA", ".A."]), [1.0, 1.0, 1.0, 0.0, 1.0, 0.0])
+  write_study(land, [("Tor", females, males)])
 }
 
 test "a range's territories are its fewest in any layout, even if one future is run"
     with scenarios {
-  with_study(() => {
+  with_program(() => {
     write_tor(1, 0)
     expect run_command("rank study --years 1 --futures 1").stdout.contains("\nTor              1  ")
     printed = run_command("rank study --years 1 --futures 1 --json").stdout
@@ -231,9 +257,8 @@ test "a range's territories are its fewest in any layout, even if one future is 
 
 test "every command refuses more of one sex than that" with scenarios {
   (females, males) = each((2, 0), (1, 2))
-  command =
-    each("rank study --futures 1", "protect study --budget 0", "ledger study", "follow study")
-  with_study(() => {
+  command = each_command()
+  with_program(() => {
     write_tor(females, males)
     expect run_command(command) == CommandResult {
       exit_code: 1,
@@ -242,90 +267,59 @@ test "every command refuses more of one sex than that" with scenarios {
   })
 }
 
-fn warning(range: Str) -> Text {
+fn large_cells_warning(range: Str) -> Text {
   "leopards: warning: {range} may have too few territories, as they hold over a quarter more prey than they need: try smaller cells\n"
 }
 
 test "every command warns of cells that are too large, and prints what it would have"
     with scenarios {
-  command = each(
-    "rank study --futures 1",
-    "rank study --json",
-    "protect study --budget 0 --futures 1",
-    "ledger study",
-    "follow study",
-  )
-  with_study(() => {
+  command = each_command()
+  with_program(() => {
     ranges: List<(Str, Int, Int)> = [("Broad", 1, 1), ("Fine", 1, 1)]
-    write_study("2.5 0 2.5", "1 0 2", "0 0 0", ranges, [])
-    quiet = run_command("{command} --years 1")
+    write_study(with_prey(sketch(["A.B"]), [2.5, 0.0, 2.5]), ranges)
+    quiet = run_command(command)
     expect quiet.exit_code == 0 and quiet.stderr == ""
 
-    write_study("3 0 2.5", "1 0 2", "0 0 0", ranges, [])
-    expect run_command("{command} --years 1") == CommandResult { ..quiet, stderr: warning("Broad") }
+    write_study(with_prey(sketch(["A.B"]), [3.0, 0.0, 2.5]), ranges)
+    expect run_command(command) == CommandResult { ..quiet, stderr: large_cells_warning("Broad") }
   })
 }
 
 test "a warning goes by the mean of a range's territories, and not by ground that's left over"
     with scenarios {
-  (prey, is_warned) =
-    each(("3 2 0", false), ("3.1 2 0", true), ("2 1.9 0", false), ("1 0 0", false))
-  with_study(() => {
-    write_study(prey, "1 1 1", "0 0 0", [("Tor", 0, 0)], [])
-    expect run_command("follow study").stderr == if is_warned { warning("Tor") } else { "" }
+  (prey, is_warned) = each(
+    ([3.0, 2.0, 0.0], false),
+    ([3.1, 2.0, 0.0], true),
+    ([2.0, 1.9, 0.0], false),
+    ([1.0, 0.0, 0.0], false),
+  )
+  with_program(() => {
+    write_study(with_prey(sketch(["AAA"]), prey), [("Tor", 0, 0)])
+    expect run_command("follow study").stderr
+      == if is_warned { large_cells_warning("Tor") } else { "" }
   })
 }
 
 test "one layout is enough for a warning, even if it isn't played" with scenarios {
-  with_study(() => {
+  with_program(() => {
     // The middle cell takes 200 prey with its neighbour on one side, and 270 with the other.
-    write_study(each("0.5 1.5 1.2", "1.2 1.5 0.5"), "1 1 1", "0 0 0", [("Tor", 1, 1)], [])
-    expect run_command("rank study --years 1 --futures 1").stderr == warning("Tor")
+    prey = each([0.5, 1.5, 1.2], [1.2, 1.5, 0.5])
+    write_study(with_prey(sketch(["AAA"]), prey), [("Tor", 1, 1)])
+    expect run_command("rank study --years 1 --futures 1").stderr == large_cells_warning("Tor")
   })
 }
 
 test "each range gets its warning, even if the study is then refused" with scenarios {
-  with_study(() => {
-    write_study("9 0 9", "1 0 2", "0 0 0", [("Ала-Тоо", 2, 0), ("Lone Peak", 1, 1)], [])
+  with_program(() => {
+    land = with_prey(sketch(["A.B"]), [9.0, 0.0, 9.0])
+    write_study(land, [("Ала-Тоо", 2, 0), ("Lone Peak", 1, 1)])
     expect run_command("rank study") == CommandResult {
       exit_code: 1,
-      stderr: warning("Ала-Тоо")
-        + warning("Lone Peak")
+      stderr: large_cells_warning("Ала-Тоо")
+        + large_cells_warning("Lone Peak")
         + "leopards: study.json: Ала-Тоо starts with too many cats: its territories hold 1 of each sex\n",
     }
   })
-}
-
-// Writes the folder "study", with a sketch's map.
-fn write_sketch(
-  rows: [Str],
-  ranges: [(Str, Int, Int)],
-  corridors: [Corridor],
-  mate_reach_km: F64,
-  rates: UncertainRates = childless,
-  movement: Movement = Movement {},
-) {
-  write_map(sketch(rows))
-  write_file("study/study.json", json.encode(Assumptions {
-    ranges: numbered(ranges),
-    corridors,
-    rates,
-    movement: Movement { ..movement, mate_reach_km },
-  }))
-}
-
-fn write_map(land: Terrain) {
-  write_layer("habitat", land, ground => ground.habitat)
-  write_layer("prey", land, ground => ground.prey_per_km2)
-  write_layer("barriers", land, ground => ground.barrier)
-  write_layer("ranges", land, ground => F64((ground.place + 1) % (land.range_count + 1)))
-  write_layer("corridors", land, ground => F64(ground.corridor.map(at => at + 1) else 0))
-}
-
-fn write_layer(name: Str, land: Terrain, value_of: fn(Ground) -> F64) {
-  Extent { columns, rows, cell_metres, .. } = land.extent
-  header = "ncols {columns}\nnrows {rows}\nxllcorner 0\nyllcorner 0\ncellsize {cell_metres}\n"
-  write_file("study/{name}.asc", header + land.cells.map(ground => "{value_of(ground)}").join(" "))
 }
 
 const high_pass = Corridor { id: 1, name: "High Pass" }
@@ -338,12 +332,13 @@ fn write_twin_passes(
   rates: UncertainRates = childless,
 ) {
   ranges: List<(Str, Int, Int)> = [("Crag", 1, 0), ("Massif", 0, 1), ("Spur", 1, 0)]
-  write_sketch([".0.##", "A#B2C", ".1.##"], ranges, corridors, 30.0, rates)
+  land = sketch([".0.##", "A#B2C", ".1.##"])
+  write_study(land, ranges, corridors, rates, Movement { mate_reach_km: 30.0 })
 }
 
 test "ledger closes every corridor that's named, in either order" with scenarios {
   (one, other) = each(("Low Pass", "High Pass"), ("High Pass", "Low Pass"))
-  with_study(() => {
+  with_program(() => {
     write_twin_passes(rates: steady_rates(1.0, 1.0))
     expect run_command("ledger study --years 1 --close \"{one}\"").stdout
       .contains("\n1,spring,Crag,1,1,0,0,0,2\n")
@@ -374,7 +369,7 @@ test "ledger closes every corridor that's named, in either order" with scenarios
 }
 
 test "so does follow" with scenarios {
-  with_study(() => {
+  with_program(() => {
     write_twin_passes(rates: steady_rates(1.0, 1.0))
     births = [`--close "Low Pass"`, `--close "Low Pass" --close "High Pass"`].map(options => {
       run_command("follow study --years 1 {options}").stdout.count("is born")
@@ -391,7 +386,7 @@ test "costs and safety change no report of rank, ledger or follow" with scenario
     `ledger study --close "Lone Gap"`,
     `follow study --close "Lone Gap"`,
   )
-  with_study(() => {
+  with_program(() => {
     rates = steady_rates(2.0, 0.9)
     write_twin_passes(rates: rates)
     plain = run_command("{command} --years 5")
@@ -406,11 +401,12 @@ test "costs and safety change no report of rank, ledger or follow" with scenario
 }
 
 test "every command refuses a wrong cost, safety or year, by its key" with scenarios {
-  command = each("rank strip", "protect strip --budget 2", "ledger strip", "follow strip")
-  (key, value) = each(("cost", "-1"), ("safe", "1"), ("lost_in_year", "0"))
-  with_study(() => {
-    wrong = strip_files()["study.json"].replace(`"Pass"`, "\"Pass\", \"{key}\": {value}")
-    write_file("strip/study.json", wrong)
+  command = each_command()
+  (key, right, wrong) =
+    each(("cost", "1", "-1"), ("safe", "false", "1"), ("lost_in_year", "1", "0"))
+  with_program(() => {
+    write_strip()
+    replace_in("study.json", "\"{key}\":{right}", "\"{key}\":{wrong}")
     refused = run_command(command)
     expect refused.exit_code == 1 and refused.stdout == ""
     expect refused.stderr.starts_with("leopards: study.json: \"corridors[0].{key}\": ")
@@ -418,7 +414,7 @@ test "every command refuses a wrong cost, safety or year, by its key" with scena
 }
 
 test "a budget goes on one of two passes that stand in for each other" with scenarios {
-  with_study(() => {
+  with_program(() => {
     write_twin_passes()
     expect run_command("protect study --budget 2 --futures 16 --years 2") == CommandResult {
       stdout: """
@@ -455,16 +451,16 @@ test "a budget goes on one of two passes that stand in for each other" with scen
 }
 
 test "a budget goes on both of two gorges that are no use apart" with scenarios {
-  with_study(() => {
-    write_sketch(
-      ["A01C2D", "B#####"],
+  with_program(() => {
+    write_study(
+      sketch(["A01C2D", "B#####"]),
       [("Crag", 1, 0), ("Tor", 1, 0), ("Massif", 0, 1), ("Spur", 1, 0)],
       [
         Corridor { id: 1, name: "Upper Gorge", cost: 40_000 },
         Corridor { id: 2, name: "Lower Gorge", cost: 30_000 },
         Corridor { id: 3, name: "Lone Gap", cost: 25_000 },
       ],
-      35.0,
+      movement: Movement { mate_reach_km: 35.0 },
     )
 
     expect run_command("protect study --budget 70000 --futures 24 --years 1") == CommandResult {
@@ -500,7 +496,7 @@ test "a budget goes on both of two gorges that are no use apart" with scenarios 
 }
 
 test "a safe corridor is open under every plan, and a free one is still a choice" with scenarios {
-  with_study(() => {
+  with_program(() => {
     write_twin_passes([
       Corridor { ..high_pass, cost: 9, safe: true },
       Corridor { ..low_pass, cost: 5 },
@@ -537,8 +533,8 @@ test "a safe corridor is open under every plan, and a free one is still a choice
 }
 
 test "a plan is beaten even where a chain of ties gives it the first rank" with scenarios {
-  with_study(() => {
-    write_mirrored_study("West", "East", " ")
+  with_program(() => {
+    write_mirrored_study("West", "East")
     expect run_command("protect study --budget 2 --futures 12 --years 1") == CommandResult {
       stdout: """
         12 futures of 1 year, seed 1, budget 2
@@ -570,7 +566,7 @@ test "a plan is beaten even where a chain of ties gives it the first rank" with 
 }
 
 test "with only one plan, the 5% isn't divided" with scenarios {
-  with_study(() => {
+  with_program(() => {
     write_twin_passes()
     expect run_command("protect study --budget 0 --futures 16 --years 1") == CommandResult {
       stdout: """
@@ -598,11 +594,11 @@ test "with only one plan, the 5% isn't divided" with scenarios {
 }
 
 test "too many plans are refused, before the grids are read" with scenarios {
-  with_study(() => {
-    names = List.filled_by(40, at => "Pass {at + 1}")
-    ids = List.filled_by(41, id => "{id}").join(" ")
-    rest = " 0".repeat(40)
-    write_study("2{rest}", "1{rest}", ids, [("Massif", 1, 1)], names.map(name => name[..]))
+  with_program(() => {
+    var land = sketch(["A{".".repeat(40)}"])
+    for at in 0..40 { land.cells[at + 1].corridor = at }
+    passes = List.filled_by(40, at => Corridor { id: at + 1, name: "Pass {at + 1}" })
+    write_study(land, [("Massif", 1, 1)], passes)
     refusal = CommandResult {
       exit_code: 2,
       stderr: "leopards: this budget allows more than 256 plans, which is the limit: try a lower budget, or mark more corridors as safe\n",
@@ -617,7 +613,8 @@ test "too many plans are refused, before the grids are read" with scenarios {
 }
 
 test "a budget is needed, once, as a whole number from 0 to 1,000,000,000" with scenarios {
-  with_study(() => {
+  with_program(() => {
+    write_strip()
     for options in [
       "",
       "--budget -1",
@@ -625,17 +622,17 @@ test "a budget is needed, once, as a whole number from 0 to 1,000,000,000" with 
       "--budget 1.5",
       "--budget 1 --budget 1",
     ] {
-      refused = run_command("protect strip {options}")
+      refused = run_command("protect study {options}")
       expect refused.exit_code == 2 and refused.stderr.starts_with("leopards: --budget")
     }
 
-    expect run_command("protect strip --budget 1000000000 --futures 1 --years 1 --seed 4").stdout
+    expect run_command("protect study --budget 1000000000 --futures 1 --years 1 --seed 4").stdout
       .starts_with("1 future of 1 year, seed 4, budget 1,000,000,000\n")
   })
 }
 
 test "protect gives the same figures as JSON, under the keys in README.md" with scenarios {
-  with_study(() => {
+  with_program(() => {
     write_twin_passes([Corridor { ..high_pass, safe: true }, low_pass, lone_gap])
     printed =
       json.parse(run_command("protect study --budget 1 --futures 16 --years 2 --json").stdout)
@@ -656,15 +653,12 @@ test "protect gives the same figures as JSON, under the keys in README.md" with 
   })
 }
 
-fn lost_in(id: Int, name: Str, year: Int) -> Corridor { Corridor { id, name, lost_in_year: year } }
-
 // West's female has a cub in year 1, and another in year 3 if she can still reach Main's male.
 fn write_ford(year: Int) {
-  write_sketch(
-    ["B0A"],
+  write_study(
+    sketch(["B0A"]),
     [("Main", 0, 1), ("West", 1, 0)],
-    [lost_in(1, "Ford", year)],
-    25.0,
+    [Corridor { id: 1, name: "Ford", lost_in_year: year }],
     steady_rates(1.0, 1.0),
     Movement { female_walk_km: 0.0, male_walk_km: 0.0 },
   )
@@ -672,7 +666,7 @@ fn write_ford(year: Int) {
 
 test "--close closes a corridor before the births of its year" with scenarios {
   (options, third_spring, count) = each(("--close Ford", "2,0,0,0,0,2", 2), ("", "2,1,0,0,0,3", 3))
-  with_study(() => {
+  with_program(() => {
     write_ford(3)
     var expected = "year,season,range,start,births,deaths,arrivals,departures,end\n"
     for year in 1..=3 {
@@ -696,7 +690,7 @@ test "--close closes a corridor before the births of its year" with scenarios {
 
 test "a corridor whose year is after the run never closes" with scenarios {
   command = each("ledger study --years 3", "follow study --years 3")
-  with_study(() => {
+  with_program(() => {
     write_ford(each(4, 1_000_000_000))
     open = run_command(command)
     expect open.exit_code == 0 and run_command("{command} --close Ford") == open
@@ -705,19 +699,18 @@ test "a corridor whose year is after the run never closes" with scenarios {
 
 // The ford leads from Main's male to West's female, and the pass to East's.
 fn write_ford_and_pass(ford_year: Int, pass_year: Int, is_pass_safe: Bool = false) {
-  write_sketch(
-    ["B0A1C"],
+  write_study(
+    sketch(["B0A1C"]),
     [("Main", 1, 1), ("West", 1, 0), ("East", 1, 0)],
     [
-      lost_in(1, "Ford", ford_year),
-      Corridor { ..lost_in(2, "High Pass", pass_year), safe: is_pass_safe },
+      Corridor { id: 1, name: "Ford", lost_in_year: ford_year },
+      Corridor { id: 2, name: "High Pass", safe: is_pass_safe, lost_in_year: pass_year },
     ],
-    25.0,
   )
 }
 
 test "a corridor that's lost later does less harm" with scenarios {
-  with_study(() => {
+  with_program(() => {
     write_ford_and_pass(4, 1)
     expect run_command("rank study --futures 10 --years 5") == CommandResult {
       stdout: """
@@ -759,7 +752,7 @@ test "a corridor that's lost later does less harm" with scenarios {
 }
 
 test "one that's lost after the run is still listed and ranked" with scenarios {
-  with_study(() => {
+  with_program(() => {
     write_ford_and_pass(4, 5)
     expect run_command("rank study --futures 10 --years 4") == CommandResult {
       stdout: """
@@ -801,16 +794,16 @@ test "one that's lost after the run is still listed and ranked" with scenarios {
 }
 
 test "a budget goes on the nearer threat, though the later one would cut off more" with scenarios {
-  with_study(() => {
-    write_sketch(
-      ["CB0A1D", "###2##", "###E##"],
+  with_program(() => {
+    write_study(
+      sketch(["CB0A1D", "###2##", "###E##"]),
       [("Main", 1, 1), ("West", 1, 0), ("Crag", 1, 0), ("East", 1, 0), ("South", 1, 0)],
       [
-        lost_in(1, "Ford", 4),
-        lost_in(2, "High Pass", 1),
-        Corridor { ..lost_in(3, "Gate", 2), safe: true },
+        Corridor { id: 1, name: "Ford", lost_in_year: 4 },
+        Corridor { id: 2, name: "High Pass" },
+        Corridor { id: 3, name: "Gate", safe: true, lost_in_year: 2 },
       ],
-      30.0,
+      movement: Movement { mate_reach_km: 30.0 },
     )
 
     expect run_command("protect study --budget 1 --futures 10 --years 5") == CommandResult {
@@ -842,12 +835,15 @@ test "a budget goes on the nearer threat, though the later one would cut off mor
 }
 
 test "corridors that are closed together each keep their own year" with scenarios {
-  with_study(() => {
-    write_sketch(
-      [".0.", "B#A", ".1."],
+  with_program(() => {
+    write_study(
+      sketch([".0.", "B#A", ".1."]),
       [("Main", 1, 1), ("Crag", 1, 0)],
-      [lost_in(1, "North Pass", 4), lost_in(2, "South Pass", 2)],
-      30.0,
+      [
+        Corridor { id: 1, name: "North Pass", lost_in_year: 4 },
+        Corridor { id: 2, name: "South Pass", lost_in_year: 2 },
+      ],
+      movement: Movement { mate_reach_km: 30.0 },
     )
 
     expect run_command("protect study --budget 1 --futures 10 --years 5") == CommandResult {
@@ -880,7 +876,7 @@ test "corridors that are closed together each keep their own year" with scenario
 }
 
 test "protect has no line for later losses if they're all safe" with scenarios {
-  with_study(() => {
+  with_program(() => {
     write_ford_and_pass(1, 3, is_pass_safe: true)
     expect run_command("protect study --budget 1 --futures 8 --years 2") == CommandResult {
       stdout: """
@@ -910,7 +906,7 @@ test "protect has no line for later losses if they're all safe" with scenarios {
 
 test "rank names a safe corridor that's lost later, and writes its year in plain digits"
     with scenarios {
-  with_study(() => {
+  with_program(() => {
     write_ford_and_pass(1, 1_000_000_000, is_pass_safe: true)
     expect run_command("rank study --futures 1 --years 1").stdout
       .contains("\nLost later, if closed: High Pass in year 1000000000 (after the run)\n\n")
@@ -925,7 +921,7 @@ fn lost_later_json(command: Str) -> Text {
 
 test "the JSON has the same list as lost_later, or no such key" with scenarios {
   (ford, pass) = (`{"corridor":"Ford","year":9}`, `{"corridor":"High Pass","year":2}`)
-  with_study(() => {
+  with_program(() => {
     for (ford_year, pass_year, in_rank, in_protect) in [
       (9, 2, "[{ford},{pass}]", "[{ford}]"),
       (1, 2, "[{pass}]", "no key"),
@@ -940,11 +936,10 @@ test "the JSON has the same list as lost_later, or no such key" with scenarios {
 
 // Alt's five cubs walk one cell east in the winter of year 2, and one cell in each season after it.
 fn write_crossing(row: Str, corridors: [Corridor]) {
-  write_sketch(
-    [row],
+  write_study(
+    sketch([row]),
     [("Alt", 1, 1), ("Bel", 0, 0)],
     corridors,
-    25.0,
     steady_rates(5.0, 1.0),
     Movement { female_walk_km: 10.0, male_walk_km: 10.0 },
   )
@@ -959,8 +954,8 @@ fn eventful_rows(ledger: CommandResult) -> Text {
 }
 
 test "wanderers die in a corridor as it closes, and none reaches the far side" with scenarios {
-  with_study(() => {
-    write_crossing("A0B", [lost_in(1, "Ford", 3)])
+  with_program(() => {
+    write_crossing("A0B", [Corridor { id: 1, name: "Ford", lost_in_year: 3 }])
     expect eventful_rows(run_command("ledger study --years 3 --close Ford")) == """
       1,spring,Alt,2,5,0,0,0,7
       2,winter,Alt,7,0,0,0,5,2
@@ -981,8 +976,12 @@ test "wanderers die in a corridor as it closes, and none reaches the far side" w
 }
 
 test "they die in their own corridor's year, and not in the next one's" with scenarios {
-  with_study(() => {
-    write_crossing("A01B", [lost_in(1, "Ford", 4), lost_in(2, "Gorge", 3)])
+  with_program(() => {
+    write_crossing("A01B", [
+      Corridor { id: 1, name: "Ford", lost_in_year: 4 },
+      Corridor { id: 2, name: "Gorge", lost_in_year: 3 },
+    ])
+
     expect eventful_rows(run_command("ledger study --years 4 --close Ford --close Gorge")) == """
       1,spring,Alt,2,5,0,0,0,7
       2,winter,Alt,7,0,0,0,5,2
@@ -1006,21 +1005,19 @@ fn write_corners(side: Int, cell_metres: F64, mate_reach_km: F64) {
   var rows = List.filled(side, "{gap}.")
   rows[0] = "A{gap}"
   rows[side - 1] = "{gap}B"
-  var land = sketch(rows.map(row => row[..]))
-  land.extent.cell_metres = cell_metres
-  write_map(land)
-  write_file("study/study.json", json.encode(Assumptions {
-    ranges: numbered([("A", 1, 0), ("B", 0, 1)]),
-    corridors: [],
+  land = with_cell_metres(sketch(rows.map(row => row[..])), cell_metres)
+  write_study(
+    land,
+    [("A", 1, 0), ("B", 0, 1)],
     rates: steady_rates(1.0, 1.0),
-    territory: TerritoryNeeds { prey: 2.0 * land.cell_km2() },
     movement: Movement { mate_reach_km },
-  }))
+    territory: TerritoryNeeds { prey: 2.0 * land.cell_km2() },
+  )
 }
 
 test "mates 806 m apart are out of a reach of 800 m, and those 24,749 m apart within 24,750 m"
     with scenarios {
-  with_study(() => {
+  with_program(() => {
     write_corners(20, 30.0, 0.8)
     expect eventful_rows(run_command("ledger study --years 1")) == ""
 
@@ -1030,23 +1027,17 @@ test "mates 806 m apart are out of a reach of 800 m, and those 24,749 m apart wi
 }
 
 test "cells of -nan and NaN keep mates apart, where the mark for no data is nan" with scenarios {
-  with_study(() => {
-    write_sketch(["A..B"], [("Alt", 1, 0), ("Bel", 0, 1)], [], 40.0, steady_rates(1.0, 1.0))
+  with_program(() => {
+    write_study(
+      sketch(["A..B"]),
+      [("Alt", 1, 0), ("Bel", 0, 1)],
+      rates: steady_rates(1.0, 1.0),
+      movement: Movement { mate_reach_km: 40.0 },
+    )
     header = "ncols 4\nnrows 1\nxllcorner 0\nyllcorner 0\ncellsize 10000\nNODATA_value nan\n"
     write_file("study/habitat.asc", "{header}1 -nan NaN 1\n")
     expect eventful_rows(run_command("ledger study --years 1")) == ""
   })
-}
-
-fn each_command() -> Text {
-  command = each(
-    "rank study --futures 1",
-    "rank study --futures 1 --json",
-    "protect study --budget 1 --futures 1",
-    "ledger study",
-    "follow study",
-  )
-  "{command} --years 1"
 }
 
 const speckle_warning = "leopards: warning: in cells under 1 km, speckle in habitat can shorten walks and understate harms: try averaging to 1 km cells\n"
@@ -1054,7 +1045,7 @@ const speckle_warning = "leopards: warning: in cells under 1 km, speckle in habi
 test "every command warns once of speckle in cells under 1 km, and prints what it would have"
     with scenarios {
   (command, cell_metres) = (each_command(), each(30.0, 999.9))
-  with_study(() => {
+  with_program(() => {
     write_corners(2, 1000.0, 25.0)
     quiet = run_command(command)
     expect quiet.exit_code == 0 and quiet.stderr == ""
@@ -1074,8 +1065,13 @@ fn write_habitat(rows: [Str]) {
 }
 
 test "a slantwise pass between cells with no data is warned of, and still ranked" with scenarios {
-  with_study(() => {
-    write_sketch(["A0..", "..0B"], [("Alt", 1, 0), ("Bel", 0, 1)], [lost_in(1, "Slant", 1)], 40.0)
+  with_program(() => {
+    write_study(
+      sketch(["A0..", "..0B"]),
+      [("Alt", 1, 0), ("Bel", 0, 1)],
+      [Corridor { id: 1, name: "Slant" }],
+      movement: Movement { mate_reach_km: 40.0 },
+    )
     write_habitat(["..##", "##.."])
     ranked = run_command("rank study --futures 10 --years 5")
     expect ranked.exit_code == 0 and ranked.stderr == shut_warning("Slant")
@@ -1084,9 +1080,10 @@ test "a slantwise pass between cells with no data is warned of, and still ranked
 }
 
 test "a pass over habitat with no data is warned of, and still has its plan" with scenarios {
-  with_study(() => {
+  with_program(() => {
     ranges: List<(Str, Int, Int)> = [("Alt", 1, 0), ("Bel", 0, 1), ("Cho", 1, 0)]
-    write_sketch(["A0B1C"], ranges, [lost_in(1, "Ford", 1), lost_in(2, "Glacier", 1)], 25.0)
+    corridors = [Corridor { id: 1, name: "Ford" }, Corridor { id: 2, name: "Glacier" }]
+    write_study(sketch(["A0B1C"]), ranges, corridors)
     write_habitat(["...#."])
     ranked = run_command("protect study --budget 1 --futures 10 --years 5")
     expect ranked.exit_code == 0 and ranked.stderr == shut_warning("Glacier")
@@ -1101,25 +1098,23 @@ test "a pass over habitat with no data is warned of, and still has its plan" wit
 test "every command warns once of each corridor that's drawn shut, and prints what it would have"
     with scenarios {
   command = each_command()
-  with_study(() => {
+  with_program(() => {
     ranges: List<(Str, Int, Int)> = [("Alt", 1, 0), ("Bel", 0, 1)]
     corridors = [high_pass, low_pass, Corridor { ..lone_gap, safe: true }]
-    write_sketch(["A012B.."], ranges, corridors, 40.0)
+    movement = Movement { mate_reach_km: 40.0 }
+    write_study(sketch(["A012B.."]), ranges, corridors, movement: movement)
     quiet = run_command(command)
     expect quiet.exit_code == 0 and quiet.stderr == ""
 
-    write_sketch(["A012B02"], ranges, corridors, 40.0)
+    write_study(sketch(["A012B02"]), ranges, corridors, movement: movement)
     expect run_command(command)
       == CommandResult { ..quiet, stderr: shut_warning("High Pass") + shut_warning("Lone Gap") }
   })
 }
 
 test "a misleading map is warned of even if it starts too many cats" with scenarios {
-  with_study(() => {
-    write_sketch(["A0.0"], [("Alt", 1, 0)], [high_pass], 25.0)
-    var land = sketch(["A0.0"])
-    land.extent.cell_metres = 500.0
-    write_map(land)
+  with_program(() => {
+    write_study(with_cell_metres(sketch(["A0.0"]), 500.0), [("Alt", 1, 0)], [high_pass])
     expect run_command(`follow study --close "High Pass"`) == CommandResult {
       exit_code: 1,
       stderr: speckle_warning

@@ -33,6 +33,19 @@ pub fn sketch(rows: [Str]) -> Terrain {
   Terrain { extent, cells, range_count }
 }
 
+pub fn with_cell_metres(take land: Terrain, metres: F64) -> Terrain {
+  land.extent.cell_metres = metres
+  land
+}
+
+// Gives the cells this much prey per km², row by row.
+pub fn with_prey(take land: Terrain, densities: [F64]) -> Terrain {
+  require densities.size == land.cells.size
+
+  for cell, edit ground in land.cells { ground.prey_per_km2 = densities[cell] }
+  land
+}
+
 // One range with walls and gaps, up to `longest_side` cells each way. It has 0 or 1 prey per km²,
 // but for a few small meadows.
 pub fn thin_land(edit rng: Rng, longest_side: Int) -> Terrain {
@@ -55,40 +68,6 @@ pub fn thin_land(edit rng: Rng, longest_side: Int) -> Terrain {
   }
 
   land
-}
-
-// A grid file with one row of five cells, each 10 km wide.
-pub fn strip(values: Str) -> Text {
-  "ncols 5\nnrows 1\nxllcorner 0\nyllcorner 0\ncellsize 10000\n{values}\n"
-}
-
-const strip_assumptions = `
-  {
-    "ranges": [
-      {"id": 4, "name": "West", "females": 2, "males": 2},
-      {"id": 2, "name": "East", "females": 0, "males": 0}
-    ],
-    "corridors": [{"id": 9, "name": "Pass"}],
-    "rates": {
-      "birth": {"low": 1, "high": 1},
-      "litter_size": {"low": 5, "high": 5},
-      "cub_survival": {"low": 1, "high": 1},
-      "wanderer_survival": {"low": 1, "high": 1},
-      "resident_survival": {"low": 1, "high": 1}
-    }
-  }
-  `
-
-// The files of a study in which a pass leads from a thriving range to an empty one.
-pub fn strip_files() -> Map<Text, Text> {
-  var files = Map<Text, Text>()
-  files["study.json"] = strip_assumptions
-  files["habitat.asc"] = strip("1 1 0.9 1 -9999")
-  files["prey.asc"] = strip("2 2 -9999 3 0")
-  files["barriers.asc"] = strip("0 -9999 0.1 0 0")
-  files["ranges.asc"] = strip("4 4 4 2 0")
-  files["corridors.asc"] = strip("0 0 9 -9999 0")
-  files
 }
 
 pub fn exactly(value: F64) -> Uncertain { Uncertain { low: value, high: value } }

@@ -1,4 +1,36 @@
-import ./sketches { strip, strip_files }
+// A grid file with one row of five cells, each 10 km wide.
+fn strip(values: Str) -> Text {
+  "ncols 5\nnrows 1\nxllcorner 0\nyllcorner 0\ncellsize 10000\n{values}\n"
+}
+
+const strip_assumptions = `
+  {
+    "ranges": [
+      {"id": 4, "name": "West", "females": 2, "males": 2},
+      {"id": 2, "name": "East", "females": 0, "males": 0}
+    ],
+    "corridors": [{"id": 9, "name": "Pass"}],
+    "rates": {
+      "birth": {"low": 1, "high": 1},
+      "litter_size": {"low": 5, "high": 5},
+      "cub_survival": {"low": 1, "high": 1},
+      "wanderer_survival": {"low": 1, "high": 1},
+      "resident_survival": {"low": 1, "high": 1}
+    }
+  }
+  `
+
+// The files of a study in which a pass leads from a thriving range to an empty one.
+fn strip_files() -> Map<Text, Text> {
+  var files = Map<Text, Text>()
+  files["study.json"] = strip_assumptions
+  files["habitat.asc"] = strip("1 1 0.9 1 -9999")
+  files["prey.asc"] = strip("2 2 -9999 3 0")
+  files["barriers.asc"] = strip("0 -9999 0.1 0 0")
+  files["ranges.asc"] = strip("4 4 4 2 0")
+  files["corridors.asc"] = strip("0 0 9 -9999 0")
+  files
+}
 
 fn refusal(file: Str, text: Str) -> Text {
   var files = strip_files()

@@ -1,6 +1,6 @@
 import random
 import ./layouts
-import ./sketches { moved, sketch, thin_land }
+import ./sketches { moved, sketch, thin_land, with_cell_metres }
 
 // A sketch's cell has 100 km² and 200 prey.
 fn count(rows: [Str], needs: TerritoryNeeds) -> Int { carve(sketch(rows), needs).all.size }
@@ -64,11 +64,6 @@ test "a territory may include a partial barrier or the poorest habitat allowed, 
   land.cells[2].habitat = 0.5
   expect carve(land, TerritoryNeeds { prey: 400.0, min_habitat: 0.5 }).by_cell == [none, 0, 0]
   expect carve(land, TerritoryNeeds { prey: 400.0, min_habitat: 0.6 }).all.is_empty()
-}
-
-fn with_cell_metres(take land: Terrain, metres: F64) -> Terrain {
-  land.extent.cell_metres = metres
-  land
 }
 
 test "0.4 prey in each of 500 km² is just enough for a territory, whatever the cells' size" {
