@@ -1,69 +1,14 @@
 // These tests run the real main on a simulated machine.
-import server/scenarios { CommandResult, read_file, run_command, write_file }
-import ./assumptions { Assumptions, Corridor, Movement, Range, TerritoryNeeds, UncertainRates }
-import ./grid { Extent }
-import ./sketches { childless, moved, sketch, steady_rates, with_cell_metres, with_prey }
-import ./terrain { Ground, Terrain }
-
-fn with_program(scene: fn()) { scenarios.run(main, autostart: false, () => scene()) }
-
-// Runs the test once with each command, for one year of the folder "study".
-fn each_command() -> Text {
-  command = each(
-    "rank study --futures 1",
-    "rank study --json",
-    "protect study --budget 1 --futures 1",
-    "ledger study",
-    "follow study",
-  )
-  "{command} --years 1"
+import server/scenarios { CommandResult, run_command, write_file }
+import ./assumptions { Corridor, Movement }
+import ./commands/studies {
+  each_command, eventful_rows, high_pass, large_cells_warning, lone_gap, low_pass, replace_in,
+  write_corners, write_mirrored_study, write_strip, write_study, write_twin_passes,
 }
+import ./forecast { Forecast }
+import ./sketches { sketch, steady_rates, with_prey }
 
-// Writes the folder "study". `ranges` has the name, females and males of each range on the map.
-fn write_study(
-  land: Terrain,
-  ranges: [(Str, Int, Int)],
-  corridors: [Corridor] = [],
-  rates: UncertainRates = childless,
-  movement: Movement = Movement {},
-  territory: TerritoryNeeds = TerritoryNeeds {},
-) {
-  // The ids count down in twos, so that one can't pass for a position.
-  listed = List.filled_by(ranges.size, at => {
-    (name, females, males) = ranges[at]
-    Range { id: 2 * (ranges.size - at), name, females, males }
-  })
-
-  assumed = Assumptions { ranges: listed, corridors, rates, territory, movement }
-  write_file("study/study.json", json.encode(assumed))
-  write_layer("habitat", land, ground => ground.habitat)
-  write_layer("prey", land, ground => ground.prey_per_km2)
-  write_layer("barriers", land, ground => ground.barrier)
-  write_layer("ranges", land, ground => F64(listed.get(ground.place)?.id else 0))
-  write_layer("corridors", land, ground => F64(ground.corridor.map(at => corridors[at].id) else 0))
-}
-
-fn write_layer(name: Str, land: Terrain, value_of: fn(Ground) -> F64) {
-  Extent { columns, rows, cell_metres, .. } = land.extent
-  header = "ncols {columns}\nnrows {rows}\nxllcorner 0\nyllcorner 0\ncellsize {cell_metres}\n"
-  write_file("study/{name}.asc", header + land.cells.map(ground => "{value_of(ground)}").join(" "))
-}
-
-// Spoils one of the study's files.
-fn replace_in(file: Str, right: Str, wrong: Str) {
-  text = read_file("study/{file}") else panic("the study has been written")
-  expect text.contains(right)
-  write_file("study/{file}", text.replace(right, wrong))
-}
-
-// A pass leads from a thriving West to an empty East, whose one cell has prey to spare.
-fn write_strip() {
-  var land = with_prey(sketch(["AA0B#"]), [2.0, 2.0, 0.0, 3.0, 0.0])
-  land.cells[2].habitat = 0.9
-  land.cells[2].barrier = 0.1
-  pass = Corridor { id: 9, name: "Pass" }
-  write_study(land, [("West", 2, 2), ("East", 0, 0)], [pass], steady_rates(5.0, 1.0))
-}
+pub fn with_program(scene: fn()) { scenarios.run(main, autostart: false, () => scene()) }
 
 test "rank reports on the futures that were asked for" with scenarios {
   with_program(() => {
@@ -94,7 +39,7 @@ test "rank gives the same figures as JSON" with scenarios {
   with_program(() => {
     write_strip()
     printed = run_command("rank study --futures 16 --years 4 --seed 3 --json").stdout
-    found = json.decode<forecast.Forecast>(printed)
+    found = json.decode<Forecast>(printed)
     expect found.closures[0].extra_pairless_years.mean == 1.25
     expect json.parse(printed).at("plan").at("seed").int() == 3
   })
@@ -193,16 +138,6 @@ test "a corridor that's named twice is refused, and so is any other repeated opt
   })
 }
 
-// The male's territory has two cells, and only the nearer female is within reach of its core.
-fn write_mirrored_study(one_end: Str, other_end: Str, right_angles: Int = 0) {
-  land = with_prey(sketch(["A0BB1C"]), [2.0, 0.0, 1.0, 1.0, 0.0, 2.0])
-  write_study(
-    moved(land, false, right_angles).land,
-    [(one_end, 1, 0), ("Middle", 0, 1), (other_end, 1, 0)],
-    [Corridor { id: 1, name: "{one_end} Pass" }, Corridor { id: 2, name: "{other_end} Pass" }],
-  )
-}
-
 test "passes that mirror each other from west to east are tied" with scenarios {
   with_program(() => {
     write_mirrored_study("West", "East")
@@ -251,7 +186,7 @@ test "a range's territories are its fewest in any layout, even if one future is 
     write_tor(1, 0)
     expect run_command("rank study --years 1 --futures 1").stdout.contains("\nTor              1  ")
     printed = run_command("rank study --years 1 --futures 1 --json").stdout
-    expect json.decode<forecast.Forecast>(printed).ranges[0].territories == 1
+    expect json.decode<Forecast>(printed).ranges[0].territories == 1
   })
 }
 
@@ -265,75 +200,6 @@ test "every command refuses more of one sex than that" with scenarios {
       stderr: "leopards: study.json: Tor starts with too many cats: its territories hold 1 of each sex\n",
     }
   })
-}
-
-fn large_cells_warning(range: Str) -> Text {
-  "leopards: warning: {range} may have too few territories, as they hold over a quarter more prey than they need: try smaller cells\n"
-}
-
-test "every command warns of cells that are too large, and prints what it would have"
-    with scenarios {
-  command = each_command()
-  with_program(() => {
-    ranges: List<(Str, Int, Int)> = [("Broad", 1, 1), ("Fine", 1, 1)]
-    write_study(with_prey(sketch(["A.B"]), [2.5, 0.0, 2.5]), ranges)
-    quiet = run_command(command)
-    expect quiet.exit_code == 0 and quiet.stderr == ""
-
-    write_study(with_prey(sketch(["A.B"]), [3.0, 0.0, 2.5]), ranges)
-    expect run_command(command) == CommandResult { ..quiet, stderr: large_cells_warning("Broad") }
-  })
-}
-
-test "a warning goes by the mean of a range's territories, and not by ground that's left over"
-    with scenarios {
-  (prey, is_warned) = each(
-    ([3.0, 2.0, 0.0], false),
-    ([3.1, 2.0, 0.0], true),
-    ([2.0, 1.9, 0.0], false),
-    ([1.0, 0.0, 0.0], false),
-  )
-  with_program(() => {
-    write_study(with_prey(sketch(["AAA"]), prey), [("Tor", 0, 0)])
-    expect run_command("follow study").stderr
-      == if is_warned { large_cells_warning("Tor") } else { "" }
-  })
-}
-
-test "one layout is enough for a warning, even if it isn't played" with scenarios {
-  with_program(() => {
-    // The middle cell takes 200 prey with its neighbour on one side, and 270 with the other.
-    prey = each([0.5, 1.5, 1.2], [1.2, 1.5, 0.5])
-    write_study(with_prey(sketch(["AAA"]), prey), [("Tor", 1, 1)])
-    expect run_command("rank study --years 1 --futures 1").stderr == large_cells_warning("Tor")
-  })
-}
-
-test "each range gets its warning, even if the study is then refused" with scenarios {
-  with_program(() => {
-    land = with_prey(sketch(["A.B"]), [9.0, 0.0, 9.0])
-    write_study(land, [("Ала-Тоо", 2, 0), ("Lone Peak", 1, 1)])
-    expect run_command("rank study") == CommandResult {
-      exit_code: 1,
-      stderr: large_cells_warning("Ала-Тоо")
-        + large_cells_warning("Lone Peak")
-        + "leopards: study.json: Ала-Тоо starts with too many cats: its territories hold 1 of each sex\n",
-    }
-  })
-}
-
-const high_pass = Corridor { id: 1, name: "High Pass" }
-const low_pass = Corridor { id: 2, name: "Low Pass" }
-const lone_gap = Corridor { id: 3, name: "Lone Gap" }
-
-// Crag's female reaches the only male by either of two passes, and Spur's by one gap.
-fn write_twin_passes(
-  corridors: [Corridor] = [high_pass, low_pass, lone_gap],
-  rates: UncertainRates = childless,
-) {
-  ranges: List<(Str, Int, Int)> = [("Crag", 1, 0), ("Massif", 0, 1), ("Spur", 1, 0)]
-  land = sketch([".0.##", "A#B2C", ".1.##"])
-  write_study(land, ranges, corridors, rates, Movement { mate_reach_km: 30.0 })
 }
 
 test "ledger closes every corridor that's named, in either order" with scenarios {
@@ -945,14 +811,6 @@ fn write_crossing(row: Str, corridors: [Corridor]) {
   )
 }
 
-// The rows of a ledger in which any cat is born, dies, arrives or departs.
-fn eventful_rows(ledger: CommandResult) -> Text {
-  expect ledger.exit_code == 0
-  ledger.stdout.lines()[1..]
-    .filter(row => row.split(',').list()[4..8].any(count => count != "0"))
-    .join("\n")
-}
-
 test "wanderers die in a corridor as it closes, and none reaches the far side" with scenarios {
   with_program(() => {
     write_crossing("A0B", [Corridor { id: 1, name: "Ford", lost_in_year: 3 }])
@@ -999,22 +857,6 @@ test "they die in their own corridor's year, and not in the next one's" with sce
   })
 }
 
-// A square of open ground, with A's female in one corner cell and B's male in the opposite one.
-fn write_corners(side: Int, cell_metres: F64, mate_reach_km: F64) {
-  gap = ".".repeat(side - 1)
-  var rows = List.filled(side, "{gap}.")
-  rows[0] = "A{gap}"
-  rows[side - 1] = "{gap}B"
-  land = with_cell_metres(sketch(rows.map(row => row[..])), cell_metres)
-  write_study(
-    land,
-    [("A", 1, 0), ("B", 0, 1)],
-    rates: steady_rates(1.0, 1.0),
-    movement: Movement { mate_reach_km },
-    territory: TerritoryNeeds { prey: 2.0 * land.cell_km2() },
-  )
-}
-
 test "mates 806 m apart are out of a reach of 800 m, and those 24,749 m apart within 24,750 m"
     with scenarios {
   with_program(() => {
@@ -1037,89 +879,5 @@ test "cells of -nan and NaN keep mates apart, where the mark for no data is nan"
     header = "ncols 4\nnrows 1\nxllcorner 0\nyllcorner 0\ncellsize 10000\nNODATA_value nan\n"
     write_file("study/habitat.asc", "{header}1 -nan NaN 1\n")
     expect eventful_rows(run_command("ledger study --years 1")) == ""
-  })
-}
-
-const speckle_warning = "leopards: warning: in cells under 1 km, speckle in habitat can shorten walks and understate harms: try averaging to 1 km cells\n"
-
-test "every command warns once of speckle in cells under 1 km, and prints what it would have"
-    with scenarios {
-  (command, cell_metres) = (each_command(), each(30.0, 999.9))
-  with_program(() => {
-    write_corners(2, 1000.0, 25.0)
-    quiet = run_command(command)
-    expect quiet.exit_code == 0 and quiet.stderr == ""
-
-    write_corners(2, cell_metres, 25.0)
-    expect run_command(command) == CommandResult { ..quiet, stderr: speckle_warning }
-  })
-}
-
-fn shut_warning(corridor: Str) -> Text {
-  "leopards: warning: {corridor} may look free to lose, as no cat can walk all through it: check it for gaps, solid barriers and habitat with no data\n"
-}
-
-// Gives habitat no data wherever this sketch has a #.
-fn write_habitat(rows: [Str]) {
-  write_layer("habitat", sketch(rows), ground => if ground.barrier == 1.0 { -9999.0 } else { 1.0 })
-}
-
-test "a slantwise pass between cells with no data is warned of, and still ranked" with scenarios {
-  with_program(() => {
-    write_study(
-      sketch(["A0..", "..0B"]),
-      [("Alt", 1, 0), ("Bel", 0, 1)],
-      [Corridor { id: 1, name: "Slant" }],
-      movement: Movement { mate_reach_km: 40.0 },
-    )
-    write_habitat(["..##", "##.."])
-    ranked = run_command("rank study --futures 10 --years 5")
-    expect ranked.exit_code == 0 and ranked.stderr == shut_warning("Slant")
-    expect ranked.stdout.contains("\n1     Slant     0.00  ±0.00  within noise\n")
-  })
-}
-
-test "a pass over habitat with no data is warned of, and still has its plan" with scenarios {
-  with_program(() => {
-    ranges: List<(Str, Int, Int)> = [("Alt", 1, 0), ("Bel", 0, 1), ("Cho", 1, 0)]
-    corridors = [Corridor { id: 1, name: "Ford" }, Corridor { id: 2, name: "Glacier" }]
-    write_study(sketch(["A0B1C"]), ranges, corridors)
-    write_habitat(["...#."])
-    ranked = run_command("protect study --budget 1 --futures 10 --years 5")
-    expect ranked.exit_code == 0 and ranked.stderr == shut_warning("Glacier")
-    expect ranked.stdout.contains("""
-      1         Ford          1  +5.00  ±4.00  helps         no
-      2 (tied)  (nothing)     0   0.00  ±0.00  within noise  yes
-      2 (tied)  Glacier       1   0.00  ±0.00  within noise  yes
-      """)
-  })
-}
-
-test "every command warns once of each corridor that's drawn shut, and prints what it would have"
-    with scenarios {
-  command = each_command()
-  with_program(() => {
-    ranges: List<(Str, Int, Int)> = [("Alt", 1, 0), ("Bel", 0, 1)]
-    corridors = [high_pass, low_pass, Corridor { ..lone_gap, safe: true }]
-    movement = Movement { mate_reach_km: 40.0 }
-    write_study(sketch(["A012B.."]), ranges, corridors, movement: movement)
-    quiet = run_command(command)
-    expect quiet.exit_code == 0 and quiet.stderr == ""
-
-    write_study(sketch(["A012B02"]), ranges, corridors, movement: movement)
-    expect run_command(command)
-      == CommandResult { ..quiet, stderr: shut_warning("High Pass") + shut_warning("Lone Gap") }
-  })
-}
-
-test "a misleading map is warned of even if it starts too many cats" with scenarios {
-  with_program(() => {
-    write_study(with_cell_metres(sketch(["A0.0"]), 500.0), [("Alt", 1, 0)], [high_pass])
-    expect run_command(`follow study --close "High Pass"`) == CommandResult {
-      exit_code: 1,
-      stderr: speckle_warning
-        + shut_warning("High Pass")
-        + "leopards: study.json: Alt starts with too many cats: its territories hold 0 of each sex\n",
-    }
   })
 }
