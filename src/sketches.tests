@@ -8,7 +8,7 @@ import ./study { Study }
 import ./terrain { Cell, Ground, Terrain }
 
 // Each character is a cell 10 km wide. A to E are ranges, with prey for one territory in each
-// cell, and a to e are parts of them with no prey. 0, 1 and 2 are corridors, # is a solid
+// cell, and a to e are parts of them with no prey. 0 to 3 are corridors, # is a solid
 // barrier, : is half a barrier and . is open land.
 pub fn sketch(rows: [Str]) -> Terrain {
   marks = rows.join("").into_bytes()
@@ -19,7 +19,7 @@ pub fn sketch(rows: [Str]) -> Terrain {
     prey_per_km2: if "abcde".bytes.has(mark) { 0.0 } else { 2.0 },
     barrier: if mark == '#' { 1.0 } else if mark == ':' { 0.5 } else { 0.0 },
     place: "ABCDE".bytes.find(mark) else "abcde".bytes.find(mark) else range_count,
-    corridor: "012".bytes.find(mark),
+    corridor: "0123".bytes.find(mark),
   })
 
   extent = Extent {

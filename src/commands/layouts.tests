@@ -1,9 +1,10 @@
 // How the eight layouts of territories show in the commands.
 import json
 import server/scenarios { CommandResult, run_command }
+import ../assumptions { TerritoryNeeds, UncertainRates }
 import ../forecast { Forecast }
 import ../main { with_program }
-import ../sketches { sketch, with_prey }
+import ../sketches { childless, exactly, sketch, with_prey }
 import ./studies { each_command, write_mirrored_study, write_study }
 
 test "passes that mirror each other from west to east are tied" with scenarios {
@@ -66,6 +67,27 @@ test "every command refuses more of one sex than that" with scenarios {
     expect run_command(command) == CommandResult {
       exit_code: 1,
       stderr: "leopards: study.json: Tor starts with too many cats: its territories hold 1 of each sex\n",
+    }
+  })
+}
+
+test "future 12 starts from the south-west, and a territory may have the largest area"
+    with scenarios {
+  with_program(() => {
+    write_study(
+      with_prey(sketch(["AAA", "AAA"]), List.filled(6, 0.35)),
+      [("Tor", 0, 1)],
+      rates: UncertainRates { ..childless, resident_survival: exactly(0.0) },
+      territory: TerritoryNeeds { max_km2: 600.0 },
+    )
+
+    expect run_command("follow study --future 12 --seed 5 --years 1") == CommandResult {
+      stdout: """
+        Start: male 1 is one of the first adults (Tor, row 2, column 1)
+        Start: male 1 claims territory 1 (Tor, row 2, column 1)
+        Year 1 spring: male 1 dies (Tor, row 2, column 1)
+
+        """,
     }
   })
 }

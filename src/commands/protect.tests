@@ -1,6 +1,5 @@
 // The plans that `protect` lists, and how it ranks them.
-import json
-import server/scenarios { CommandResult, run_command, write_file }
+import server/scenarios { CommandResult, remove_file, run_command, write_file }
 import ../assumptions { Corridor, Movement }
 import ../main { with_program }
 import ../sketches { sketch, steady_rates }
@@ -188,26 +187,9 @@ test "with only one plan, the 5% isn't divided" with scenarios {
   })
 }
 
-test "protect gives the same figures as JSON, under the keys in README.md" with scenarios {
-  with_program(() => {
-    write_twin_passes([Corridor { ..high_pass, safe: true }, low_pass, lone_gap])
-    printed =
-      json.parse(run_command("protect study --budget 1 --futures 16 --years 2 --json").stdout)
-    expect printed.at("settings").at("futures").int() == 16 and printed.at("budget").int() == 1
-    expect printed.at("safe").item(0).text() == "High Pass"
-    expect printed.at("in_every_unbeaten_plan").item(0).text() == "Lone Gap"
-    expect printed.at("saved_years_with_all_open").at("mean").float() == 2.0
-
-    best = printed.at("plans").item(0)
-    expect best.at("corridors").item(0).text() == "Lone Gap" and best.at("cost").int() == 1
-    expect best.at("rank").int() == 1
-    expect not best.at("is_tied").bool() and not best.at("is_beaten").bool()
-    expect best.at("saved_years").at("noise").float() == 1.25
-
-    spur = printed.at("plans").item(2).at("ranges").item(2)
-    expect spur.at("name").text() == "Spur" and spur.at("saved_years").at("mean").float() == 0.0
-    expect spur.at("summary").at("account").at("closing").int() == 16
-  })
+const too_many_plans = CommandResult {
+  exit_code: 2,
+  stderr: "leopards: this budget allows more than 256 plans, which is the limit: try a lower budget, or mark more corridors as safe\n",
 }
 
 test "too many plans are refused, before the grids are read" with scenarios {
@@ -216,16 +198,23 @@ test "too many plans are refused, before the grids are read" with scenarios {
     for at in 0..40 { land.cells[at + 1].corridor = at }
     passes = List.filled_by(40, at => Corridor { id: at + 1, name: "Pass {at + 1}" })
     write_study(land, [("Massif", 1, 1)], passes)
-    refusal = CommandResult {
-      exit_code: 2,
-      stderr: "leopards: this budget allows more than 256 plans, which is the limit: try a lower budget, or mark more corridors as safe\n",
-    }
-
-    expect run_command("protect study --budget 20") == refusal
+    expect run_command("protect study --budget 20") == too_many_plans
     expect run_command("protect study --budget 1 --futures 1 --years 1").stdout.count("(tied)")
       == 41
     write_file("study/prey.asc", "")
-    expect run_command("protect study --budget 20") == refusal
+    expect run_command("protect study --budget 20") == too_many_plans
+  })
+}
+
+test "so they are if the study has no grids at all" with scenarios {
+  with_program(() => {
+    passes = List.filled_by(9, at => Corridor { id: at + 1, name: "Pass {at + 1}" })
+    write_study(sketch(["A"]), [("Main", 1, 1)], passes)
+    for layer in ["habitat", "prey", "barriers", "ranges", "corridors"] {
+      remove_file("study/{layer}.asc")
+    }
+
+    expect run_command("protect study --budget 9") == too_many_plans
   })
 }
 

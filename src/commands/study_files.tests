@@ -1,5 +1,5 @@
 // How the commands read and measure a study, and refuse a wrong one.
-import server/scenarios { run_command, write_file }
+import server/scenarios { CommandResult, run_command, write_file }
 import ../assumptions { Movement }
 import ../main { with_program }
 import ../sketches { sketch, steady_rates }
@@ -42,5 +42,28 @@ test "every command refuses a wrong cost, safety or year, by its key" with scena
     refused = run_command(command)
     expect refused.exit_code == 1 and refused.stdout == ""
     expect refused.stderr.starts_with("leopards: study.json: \"corridors[0].{key}\": ")
+  })
+}
+
+test "a grid may be another GIS's export, and the ledger quotes a name with a comma"
+    with scenarios {
+  with_program(() => {
+    write_study(sketch(["A."]), [("Ала-Тоо, east", 1, 1)], rates: steady_rates(5.0, 1.0))
+    header = "NCOLS 2\r\nNROWS 1\r\nXLLCENTER 5000\r\nYLLCENTER 5000\r\nCELLSIZE 10000\r\n"
+    write_file("study/prey.asc", "{header}NODATA_value -1\r\n2e0 -1.0\r\n")
+    expect run_command("ledger study --years 1") == CommandResult {
+      stdout: """
+        year,season,range,start,births,deaths,arrivals,departures,end
+        1,spring,"Ала-Тоо, east",2,5,0,0,0,7
+        1,spring,between ranges,0,0,0,0,0,0
+        1,summer,"Ала-Тоо, east",7,0,0,0,0,7
+        1,summer,between ranges,0,0,0,0,0,0
+        1,autumn,"Ала-Тоо, east",7,0,0,0,0,7
+        1,autumn,between ranges,0,0,0,0,0,0
+        1,winter,"Ала-Тоо, east",7,0,0,0,0,7
+        1,winter,between ranges,0,0,0,0,0,0
+
+        """,
+    }
   })
 }

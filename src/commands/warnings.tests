@@ -142,3 +142,16 @@ test "a misleading map is warned of even if it starts too many cats" with scenar
     }
   })
 }
+
+test "every command warns of one large cell before it refuses the cats that don't fit there"
+    with scenarios {
+  command = each_command()
+  with_program(() => {
+    write_study(with_prey(sketch(["A"]), [9.0]), [("Tor", 2, 0)])
+    expect run_command(command) == CommandResult {
+      exit_code: 1,
+      stderr: large_cells_warning("Tor")
+        + "leopards: study.json: Tor starts with too many cats: its territories hold 1 of each sex\n",
+    }
+  })
+}
