@@ -1,6 +1,6 @@
 import cli
 import io
-import json
+import json { Json }
 import system
 import ./assumptions { Cost }
 import ./forecast { Count, Settings }
@@ -13,12 +13,12 @@ import ./study { Study }
 // Simulates snow leopards in mountain ranges, and ranks the corridors between them. A study is a
 // folder with study.json, habitat.asc, prey.asc, barriers.asc, ranges.asc and corridors.asc.
 type Command =
-  | rank(study: cli.File, Rank)  // rank the corridors over many futures
+  | rank(study: cli.File, ManyFutures)  // rank the corridors over many futures
   | protect(study: cli.File, Protect)  // rank the sets of corridors that a budget can protect
   | ledger(study: cli.File, OneFuture)  // print one future's counts for each season, as CSV
   | follow(study: cli.File, cat: Int?, OneFuture)  // tell the lives in one future, or one cat's
 
-data Rank {
+data ManyFutures {
   futures: Count = 1000,  // how many futures to run
   years: Count = 50,      // how long each future lasts
   seed: Int = 1,          // the same seed gives the same futures
@@ -26,11 +26,8 @@ data Rank {
 }
 
 data Protect {
-  budget: Cost,           // the most that a plan's corridors may cost
-  futures: Count = 1000,  // how many futures to run
-  years: Count = 50,      // how long each future lasts
-  seed: Int = 1,          // the same seed gives the same futures
-  json: Bool,             // print every figure as JSON
+  budget: Cost,  // the most that a plan's corridors may cost
+  many: ManyFutures,
 }
 
 data OneFuture {
@@ -55,35 +52,25 @@ fn read_study(folder: cli.File) -> Study {
   )
 }
 
-fn rank(loaded: Study, options: Rank) {
-  found = forecast.run(loaded, Settings {
-    futures: options.futures,
-    years: options.years,
-    seed: options.seed,
-  })
+fn ManyFutures.settings(self) -> Settings {
+  Settings { futures: @futures, years: @years, seed: @seed }
+}
 
-  output = if options.json { "{json.pretty(json.encode(found))}\n" } else { report.text(found) }
+fn ManyFutures.print<T: Json>(self, found: T, as_text: fn(T) -> Text) {
+  output = if @json { "{json.pretty(json.encode(found))}\n" } else { as_text(found) }
   io.with_stdout(add => add(output))
 }
 
-fn protect(folder: cli.File, options: Protect) {
+fn rank(folder: cli.File, options: ManyFutures) {
+  options.print(forecast.run(read_study(folder), options.settings()), report.text)
+}
+
+fn protect(folder: cli.File, budget: Cost, options: ManyFutures) {
   // A large map takes a while to divide, so too many plans are refused before it's read.
   assumed = study.load_assumptions(name => read_part(folder, name))
-  _ = plans.within(options.budget, assumed.corridors)
+  _ = plans.within(budget, assumed.corridors)
 
-  found = protection.run(read_study(folder), options.budget, Settings {
-    futures: options.futures,
-    years: options.years,
-    seed: options.seed,
-  })
-
-  output = if options.json {
-    "{json.pretty(json.encode(found))}\n"
-  } else {
-    report.plans_text(found)
-  }
-
-  io.with_stdout(add => add(output))
+  options.print(protection.run(read_study(folder), budget, options.settings()), report.plans_text)
 }
 
 fn choose(loaded: Study, options: OneFuture) -> Choice {
@@ -99,8 +86,8 @@ fn choose(loaded: Study, options: OneFuture) -> Choice {
 
 fn run(command: Command) {
   match command {
-    :rank(folder, options) => rank(read_study(folder), options)
-    :protect(folder, options) => protect(folder, options)
+    :rank(folder, options) => rank(folder, options)
+    :protect(folder, options) => protect(folder, options.budget, options.many)
     :ledger(folder, options) => {
       loaded = read_study(folder)
       io.with_stdout(add => history.ledger(loaded, choose(loaded, options), text => add(text)))

@@ -5,6 +5,30 @@ import ./commands/studies { replace_in, write_strip }
 
 pub fn with_program(scene: fn()) { scenarios.run(main, autostart: false, () => scene()) }
 
+test "rank and protect describe the options that they share alike" with scenarios {
+  shared_options = """
+      --futures N  how many futures to run (1 to 1000000000) (1000 by default)
+      --years N    how long each future lasts (1 to 1000000000) (50 by default)
+      --seed N     the same seed gives the same futures (1 by default)
+      --json       print every figure as JSON
+      -h, --help
+
+    """
+  with_program(() => {
+    expect run_command("rank --help").stdout == """
+      usage: leopards rank [options] STUDY
+      rank the corridors over many futures
+      {shared_options}
+      """
+    expect run_command("protect --help").stdout == """
+      usage: leopards protect [options] STUDY
+      rank the sets of corridors that a budget can protect
+        --budget N   the most that a plan's corridors may cost (0 to 1000000000) (required)
+      {shared_options}
+      """
+  })
+}
+
 test "the options' defaults are the documented ones, and agree between the commands"
     with scenarios {
   with_program(() => {
