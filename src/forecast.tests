@@ -4,6 +4,7 @@ import ./reckoning {
   Correction, check_difference, check_summary, pairless_years, plain_difference, plain_futures,
 }
 import ./sketches { childless, moved, sketch, sketched_study, steady_rates, study_on }
+import ./trials { Count }
 
 const short = Settings { futures: 20, years: 5, seed: 1 }
 
@@ -97,33 +98,6 @@ test "the seed alone decides the forecast" {
   study = sketched_study(["AA0B"], [(2, 2), (1, 1)], steady_rates(2.0, 0.8))
   expect run(study, short) == run(study, short)
   expect run(study, short).ranges != run(study, Settings { ..short, seed: 2 }).ranges
-}
-
-test "a summary tells how many futures from how many times" {
-  steady = Outcome {
-    account: Account { opening: 2, closing: 2 },
-    standing: :breeding,
-    is_empty: false,
-  }
-
-  troubled = Outcome {
-    account: Account { opening: 2, deaths: 1, closing: 1 },
-    standing: :remnant,
-    is_empty: true,
-    emptyings: 3,
-    resettlements: 2,
-    pairless_seasons: 12,
-  }
-
-  expect summarize([steady, steady, troubled]) == RangeSummary {
-    futures_emptied: 1,
-    emptyings: 3,
-    futures_resettled: 1,
-    resettlements: 2,
-    futures_ending_pairless: 1,
-    mean_pairless_years: 1.0,
-    account: Account { opening: 6, deaths: 1, closing: 5 },
-  }
 }
 
 // This works out a forecast the plain way, from the outcomes of its futures.

@@ -3,12 +3,13 @@ import io
 import json { Json }
 import system
 import ./assumptions { Cost }
-import ./forecast { Count, Settings }
+import ./forecast
 import ./history { Choice }
 import ./plans
 import ./protection
 import ./report
 import ./study { Study }
+import ./trials { Count, Settings }
 
 // Simulates snow leopards in mountain ranges, and ranks the corridors between them. A study is a
 // folder with study.json, habitat.asc, prey.asc, barriers.asc, ranges.asc and corridors.asc.

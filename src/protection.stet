@@ -1,13 +1,13 @@
 // Runs the same futures under every plan that a budget allows, and ranks the plans.
 import json { Json }
 import ./assumptions { Corridor, Cost }
-import ./forecast {
-  LaterLoss, RangeSummary, RangeTrials, Settings, harms, in_years, later_losses, run_trials,
-}
 import ./noise { Difference, Family }
 import ./plans { Plan }
 import ./ranking
 import ./study { Study }
+import ./trials {
+  LaterLoss, RangeSummary, RangeTrials, Settings, harms, in_years, later_losses, run_trials,
+}
 
 // Here and below, the years that are saved are the empty plan's pairless years less this plan's.
 pub data ProtectedRange { name: Text, saved_years: Difference, summary: RangeSummary }
@@ -119,8 +119,8 @@ pub fn run(study: Study, budget: Cost, settings: Settings) -> Protection uses no
 
   corridors = study.assumptions.corridors
   allowed = plans.within(budget, corridors)
-  trials = allowed.map(plan => play(study, plan, settings))
-  scores = trials.map(ranges => score(ranges, settings))
+  played = allowed.map(plan => play(study, plan, settings))
+  scores = played.map(ranges => score(ranges, settings))
 
   // The empty plan is the first, and plans that save the same keep their order.
   ranked = ranking.rank(scores[0], scores, allowed.size)
@@ -131,7 +131,7 @@ pub fn run(study: Study, budget: Cost, settings: Settings) -> Protection uses no
     is_tied: ranked.count(other => other.rank == entry.rank) > 1,
     is_beaten: entry.is_beaten,
     saved_years: in_years(entry.effect),
-    ranges: changes(trials[0], trials[entry.choice], allowed.size),
+    ranges: changes(played[0], played[entry.choice], allowed.size),
   })
 
   // These steps carry the ranking's ties from the plans' positions over to their names.

@@ -1,5 +1,6 @@
 import random
 import ./assumptions { Year }
+import ./forecast
 import ./outcomes { Outcome }
 import ./reckoning {
   Correction, check_difference, check_summary, pairless_years, plain_difference, plain_futures,

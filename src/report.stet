@@ -1,8 +1,9 @@
 // Lays out a forecast, or a ranking of plans, for people to read.
 import unicode { Align }
-import ./forecast { Closure, Forecast, LaterLoss, RangeSummary, Settings }
+import ./forecast { Closure, Forecast }
 import ./noise { Difference }
 import ./protection { Protection, RankedPlan }
+import ./trials { LaterLoss, RangeSummary, Settings }
 
 pub fn text(found: Forecast) -> Text {
   opening = "{heading(found.settings)}\n{lost_later_line(found.lost_later, found.settings)}"

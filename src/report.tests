@@ -1,6 +1,7 @@
-import ./forecast { ChangedRange, OpenRange, RangeSummary }
+import ./forecast { ChangedRange, OpenRange }
 import ./population { Account }
 import ./protection { ProtectedRange }
+import ./trials { RangeSummary }
 
 const when_open = RangeSummary {
   futures_emptied: 20,
