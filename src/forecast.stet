@@ -1,10 +1,11 @@
 // Runs the same futures with all corridors open and with each one closed, and ranks the closures.
 import json { Json }
-import ./noise { Difference, Family }
+import ./noise { Difference }
 import ./ranking
 import ./study { Study, fewest_territories }
 import ./trials {
-  LaterLoss, RangeSummary, RangeTrials, Settings, harms, in_years, later_losses, run_trials,
+  LaterLoss, RangeSummary, RangeTrials, Settings, extra_years_by_range, harms, in_years,
+  later_losses, run_trials,
 }
 
 pub data OpenRange { name: Text, territories: Int, summary: RangeSummary }
@@ -112,7 +113,7 @@ pub fn run(study: Study, settings: Settings) -> Forecast uses nothing {
   closures = ranked.map(entry => Closure {
     corridor: corridors[entry.choice].name,
     rank: entry.rank,
-    is_tied: ranked.count(other => other.rank == entry.rank) > 1,
+    is_tied: entry.is_tied,
     extra_pairless_years: in_years(entry.effect),
     clearly_worse_than: entry.ahead_of.map(other => corridors[other].name),
     ranges: changes(open, closed[entry.choice], corridors.size),
@@ -122,13 +123,10 @@ pub fn run(study: Study, settings: Settings) -> Forecast uses nothing {
 }
 
 fn changes(open: [RangeTrials], closed: [RangeTrials], corridor_count: Int) -> List<ChangedRange> {
-  family = Family(corridor_count * open.size)
-  List.filled_by(open.size, range => {
-    extra = noise.compare(closed[range].pairless_seasons, open[range].pairless_seasons, family)
-    ChangedRange {
-      name: open[range].name,
-      extra_pairless_years: in_years(extra),
-      summary: closed[range].summary,
-    }
+  extra = extra_years_by_range(closed, open, corridor_count)
+  List.filled_by(closed.size, at => ChangedRange {
+    name: closed[at].name,
+    extra_pairless_years: extra[at],
+    summary: closed[at].summary,
   })
 }

@@ -1,12 +1,13 @@
 // Runs the same futures under every plan that a budget allows, and ranks the plans.
 import json { Json }
 import ./assumptions { Corridor, Cost }
-import ./noise { Difference, Family }
+import ./noise { Difference }
 import ./plans { Plan }
 import ./ranking
 import ./study { Study }
 import ./trials {
-  LaterLoss, RangeSummary, RangeTrials, Settings, harms, in_years, later_losses, run_trials,
+  LaterLoss, RangeSummary, RangeTrials, Settings, extra_years_by_range, harms, in_years,
+  later_losses, run_trials,
 }
 
 // Here and below, the years that are saved are the empty plan's pairless years less this plan's.
@@ -128,7 +129,7 @@ pub fn run(study: Study, budget: Cost, settings: Settings) -> Protection uses no
     corridors: names(allowed[entry.choice], corridors),
     cost: allowed[entry.choice].cost,
     rank: entry.rank,
-    is_tied: ranked.count(other => other.rank == entry.rank) > 1,
+    is_tied: entry.is_tied,
     is_beaten: entry.is_beaten,
     saved_years: in_years(entry.effect),
     ranges: changes(played[0], played[entry.choice], allowed.size),
@@ -189,10 +190,10 @@ fn changes(
   protected: [RangeTrials],
   plan_count: Int,
 ) -> List<ProtectedRange> {
-  family = Family(max((plan_count - 1) * protected.size, 1))
-  List.filled_by(protected.size, range => {
-    (before, after) = (unprotected[range], protected[range])
-    saved = noise.compare(before.pairless_seasons, after.pairless_seasons, family)
-    ProtectedRange { name: after.name, saved_years: in_years(saved), summary: after.summary }
+  saved = extra_years_by_range(unprotected, protected, plan_count - 1)
+  List.filled_by(protected.size, at => ProtectedRange {
+    name: protected[at].name,
+    saved_years: saved[at],
+    summary: protected[at].summary,
   })
 }

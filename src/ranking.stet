@@ -3,11 +3,12 @@
 import ./noise { Difference, Family }
 
 // `effect` is the score beyond the baseline's. `ahead_of` lists the choices whose scores are
-// clearly lower, some of which may share its rank through a chain of ties. A choice is beaten if
-// another is ahead of it.
+// clearly lower, some of which may share its rank through a chain of ties. A choice is tied if
+// another shares its rank, and beaten if another is ahead of it.
 pub data Ranked {
   choice: Size,
   rank: Int,
+  is_tied: Bool,
   effect: Difference,
   ahead_of: List<Size>,
   is_beaten: Bool,
@@ -64,6 +65,13 @@ pub fn rank(baseline: [Int], scores: [List<Int>], maps: Int) -> List<Ranked> {
     every above in 0..below {
       result[above].rank == lower.rank
         or are_apart(baseline, scores, maps, result[above].choice, lower.choice)
+    }
+  }
+
+  // Choices that share a rank are both marked as tied.
+  claim every below, lower in result {
+    every above in 0..below {
+      if result[above].rank == lower.rank { result[above].is_tied and lower.is_tied }
     }
   }
 
@@ -134,6 +142,7 @@ pub fn rank(baseline: [Int], scores: [List<Int>], maps: Int) -> List<Ranked> {
   List.filled_by(order.size, at => Ranked {
     choice: order[at],
     rank: ranks[at],
+    is_tied: ranks.count(other => other == ranks[at]) > 1,
     effect: effects[order[at]],
     ahead_of: apart_below(order, is_apart[at], at),
     is_beaten: is_apart[..at].any(row => row[at]),

@@ -4,7 +4,7 @@ import parallel
 import ./assumptions { Corridor, Year }
 import ./cats { seasons_per_year }
 import ./future { World }
-import ./noise { Difference }
+import ./noise { Difference, Family }
 import ./outcomes { Outcome }
 import ./population { Account }
 import ./study { Study }
@@ -70,6 +70,19 @@ fn summarize(futures: [Outcome]) -> RangeSummary {
 // same whatever its size, so the small ones, which lose their pairs, decide the ranking.
 pub fn harms(ranges: [RangeTrials], settings: Settings) -> List<Int> {
   List.filled_by(settings.futures, at => ranges.sum(range => range.pairless_seasons[at]))
+}
+
+// For each range, how many more pairless years it has in `first` than in `second`. One of those is
+// the baseline, which each range is compared with under this many `alternatives` in all.
+pub fn extra_years_by_range(
+  first: [RangeTrials],
+  second: [RangeTrials],
+  alternatives: Int,
+) -> List<Difference> {
+  family = Family(max(alternatives * first.size, 1))
+  List.filled_by(first.size, range => {
+    in_years(noise.compare(first[range].pairless_seasons, second[range].pairless_seasons, family))
+  })
 }
 
 pub fn in_years(seasons: Difference) -> Difference {
