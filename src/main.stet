@@ -63,7 +63,8 @@ fn ManyFutures.print<T: Json>(self, found: T, as_text: fn(T) -> Text) {
 }
 
 fn rank(folder: cli.File, options: ManyFutures) {
-  options.print(forecast.run(read_study(folder), options.settings()), report.text)
+  found = forecast.run(read_study(folder), options.settings())
+  options.print(found, report.forecast_text)
 }
 
 fn protect(folder: cli.File, budget: Cost, options: ManyFutures) {
@@ -71,7 +72,8 @@ fn protect(folder: cli.File, budget: Cost, options: ManyFutures) {
   assumed = study.load_assumptions(name => read_part(folder, name))
   _ = plans.within(budget, assumed.corridors)
 
-  options.print(protection.run(read_study(folder), budget, options.settings()), report.plans_text)
+  found = protection.run(read_study(folder), budget, options.settings())
+  options.print(found, report.protection_text)
 }
 
 fn choose(loaded: Study, options: OneFuture) -> Choice {

@@ -5,30 +5,16 @@ import ./noise { Difference }
 import ./protection { Protection, RankedPlan }
 import ./trials { LaterLoss, RangeSummary, Settings }
 
-pub fn text(found: Forecast) -> Text {
+pub fn forecast_text(found: Forecast) -> Text {
   opening = "{heading(found.settings)}\n{lost_later_line(found.lost_later, found.settings)}"
   var sections: List<Text> = [opening, ranges(found), accounts(found)]
   if found.closures.is_empty() {
     sections.push("The study has no corridors to rank.\n")
   } else {
-    sections += [ranking(found), changes(found)]
+    sections += [closure_ranking(found), closure_changes(found)]
   }
 
   sections.join("\n")
-}
-
-fn heading(settings: Settings) -> Text {
-  "{settings.futures.with_noun("future", "futures")} of {settings.years.with_noun("year", "years")}, seed {settings.seed}"
-}
-
-fn lost_later_line(lost_later: List<LaterLoss>?, settings: Settings) -> Text {
-  losses = lost_later else return ""
-  dated = losses.map(loss => {
-    remark: Str = if loss.year > settings.years { " (after the run)" } else { "" }
-    "{loss.corridor} in year {loss.year}{remark}"
-  })
-
-  "Lost later, if closed: {dated.join(", ")}\n"
 }
 
 fn ranges(found: Forecast) -> Text {
@@ -73,7 +59,7 @@ fn accounts(found: Forecast) -> Text {
   "CATS, SUMMED OVER THOSE FUTURES\n\n{unicode.format_table(rows, names_then_numbers(1, 6))}"
 }
 
-fn ranking(found: Forecast) -> Text {
+fn closure_ranking(found: Forecast) -> Text {
   var rows: List<List<Text>> = [["Rank", "Corridor", "Harm", "Noise", "Effect"]]
   for closure in found.closures {
     effect = closure.extra_pairless_years
@@ -105,52 +91,22 @@ fn lead_within_tie(closure: Closure, found: Forecast) -> Text? {
   "Within their tie, losing {closure.corridor} is clearly worse than losing {names}.\n"
 }
 
-fn place(rank: Int, is_tied: Bool) -> Text {
-  if is_tied { "{rank} (tied)" } else { "{rank}" }
-}
-
-fn margin(effect: Difference) -> Text { "±{effect.noise.to_fixed(2)}" }
-
-fn verdict(effect: Difference, if_positive: Str, if_negative: Str) -> Text {
-  if not effect.is_clear() {
-    "within noise"
-  } else if effect.mean > 0.0 {
-    if_positive
-  } else {
-    if_negative
-  }
-}
-
-fn changes(found: Forecast) -> Text {
-  settings = found.settings
-  var rows: List<List<Text>> = [
-    ["Closing", "Range", "Empties", "Resettled", "Ends pairless", "Pairless years"],
-  ]
-  for closure in found.closures {
-    if not closure.ranges.any(range => range.extra_pairless_years.is_clear()) {
-      rows.push([closure.corridor, "(none)"])
-    }
-
-    for at, range in closure.ranges {
-      if not range.extra_pairless_years.is_clear() { continue }
-      labels: List<Text> = [closure.corridor, range.name]
-      rows.push(
-        labels
-          + shifts(found.ranges[at].summary, range.summary, settings)
-          + [signed(range.extra_pairless_years.mean)]
-      )
-    }
-  }
+fn closure_changes(found: Forecast) -> Text {
+  open = found.ranges.map(range => range.summary)
+  closures = found.closures.map(closure => ChoiceChanges {
+    name: closure.corridor,
+    ranges: closure.ranges.map(range => (range.name, range.summary, range.extra_pairless_years)),
+  })
 
   """
     WHAT EACH CLOSURE CHANGES
     A range is listed if its pairless years change by more than noise.
 
-    {unicode.format_table(rows, names_then_numbers(2, 4))}
+    {changes_table("Closing", "Pairless years", closures, open, found.settings)}
     """
 }
 
-pub fn plans_text(found: Protection) -> Text {
+pub fn protection_text(found: Protection) -> Text {
   all_open = found.saved_years_with_all_open
   """
     {heading(found.settings)}, budget {found.budget.with_commas()}
@@ -189,31 +145,17 @@ fn plan_ranking(found: Protection) -> Text {
 fn plan_changes(found: Protection) -> Text {
   empty = found.plans.first_where(plan => plan.corridors.is_empty())
     else panic("every budget allows the empty plan")
-  var rows: List<List<Text>> = [
-    ["Protect", "Range", "Empties", "Resettled", "Ends pairless", "Saved"],
-  ]
-  for plan in found.plans {
-    if plan.is_beaten { continue }
-    if not plan.ranges.any(range => range.saved_years.is_clear()) {
-      rows.push([plan_name(plan), "(none)"])
-    }
-
-    for at, range in plan.ranges {
-      if not range.saved_years.is_clear() { continue }
-      labels: List<Text> = [plan_name(plan), range.name]
-      rows.push(
-        labels
-          + shifts(empty.ranges[at].summary, range.summary, found.settings)
-          + [signed(range.saved_years.mean)]
-      )
-    }
-  }
+  unprotected = empty.ranges.map(range => range.summary)
+  unbeaten = found.plans.filter(plan => not plan.is_beaten).map(plan => ChoiceChanges {
+    name: plan_name(plan),
+    ranges: plan.ranges.map(range => (range.name, range.summary, range.saved_years)),
+  })
 
   """
     WHAT EACH UNBEATEN PLAN CHANGES
     A range is listed if its pairless years differ by more than noise from those with nothing protected.
 
-    {unicode.format_table(rows, names_then_numbers(2, 4))}
+    {changes_table("Protect", "Saved", unbeaten, unprotected, found.settings)}
     """
 }
 
@@ -223,6 +165,74 @@ fn plan_name(plan: RankedPlan) -> Text {
 
 fn listing(names: [Text]) -> Text {
   if names.is_empty() { "(none)" } else { names.join(", ") }
+}
+
+// Both reports use what follows.
+
+// A closure or a plan, with each range's name, its summary and the change in its pairless years.
+type ChoiceChanges { name: Text, ranges: List<(Text, RangeSummary, Difference)> }
+
+// Sets each range that a choice clearly changes beside its own summary in `baseline`.
+fn changes_table(
+  choice_heading: Str,
+  years_heading: Str,
+  choices: [ChoiceChanges],
+  baseline: [RangeSummary],
+  settings: Settings,
+) -> Text {
+  var rows: List<List<Text>> = [
+    [choice_heading, "Range", "Empties", "Resettled", "Ends pairless", years_heading],
+  ]
+  for choice in choices {
+    if not choice.ranges.any(((_, _, years)) => years.is_clear()) {
+      rows.push([choice.name, "(none)"])
+    }
+
+    for at, (range, after, years) in choice.ranges {
+      if not years.is_clear() { continue }
+      before = baseline[at]
+      rows.push([
+        choice.name,
+        range,
+        shift(before.futures_emptied, after.futures_emptied, settings),
+        shift(before.futures_resettled, after.futures_resettled, settings),
+        shift(before.futures_ending_pairless, after.futures_ending_pairless, settings),
+        signed(years.mean),
+      ])
+    }
+  }
+
+  unicode.format_table(rows, names_then_numbers(2, 4))
+}
+
+fn heading(settings: Settings) -> Text {
+  "{settings.futures.with_noun("future", "futures")} of {settings.years.with_noun("year", "years")}, seed {settings.seed}"
+}
+
+fn lost_later_line(lost_later: List<LaterLoss>?, settings: Settings) -> Text {
+  losses = lost_later else return ""
+  dated = losses.map(loss => {
+    remark: Str = if loss.year > settings.years { " (after the run)" } else { "" }
+    "{loss.corridor} in year {loss.year}{remark}"
+  })
+
+  "Lost later, if closed: {dated.join(", ")}\n"
+}
+
+fn place(rank: Int, is_tied: Bool) -> Text {
+  if is_tied { "{rank} (tied)" } else { "{rank}" }
+}
+
+fn margin(effect: Difference) -> Text { "±{effect.noise.to_fixed(2)}" }
+
+fn verdict(effect: Difference, if_positive: Str, if_negative: Str) -> Text {
+  if not effect.is_clear() {
+    "within noise"
+  } else if effect.mean > 0.0 {
+    if_positive
+  } else {
+    if_negative
+  }
 }
 
 fn names_then_numbers(names: Size, numbers: Size) -> List<Align> {
@@ -235,15 +245,6 @@ fn share(futures: Int, settings: Settings) -> Text {
   if 0.0 < percent < 0.1 { return "<0.1%" }
   if 99.9 < percent < 100.0 { return ">99.9%" }
   "{percent.to_fixed(1)}%"
-}
-
-// The columns Empties, Resettled and Ends pairless.
-fn shifts(before: RangeSummary, after: RangeSummary, settings: Settings) -> List<Text> {
-  [
-    shift(before.futures_emptied, after.futures_emptied, settings),
-    shift(before.futures_resettled, after.futures_resettled, settings),
-    shift(before.futures_ending_pairless, after.futures_ending_pairless, settings),
-  ]
 }
 
 fn shift(before: Int, after: Int, settings: Settings) -> Text {

@@ -46,7 +46,7 @@ test "each figure is under its heading" {
     ],
   }
 
-  expect text(found) == """
+  expect forecast_text(found) == """
     100 futures of 50 years, seed 7
 
     RANGES, WITH EVERY CORRIDOR OPEN
@@ -92,7 +92,7 @@ test "a tie for first place is shown, and each changed range is set beside its o
     Closure { ..one, is_tied: true, ranges: [unchanged] + one.ranges }
   })
 
-  printed = text(Forecast {
+  printed = forecast_text(Forecast {
     settings: Settings { futures: 100, years: 50, seed: 7 },
     ranges: [
       OpenRange { name: "Calm", territories: 9, summary: when_closed },
@@ -144,7 +144,7 @@ test "a plan or a range may be harmed, and changes start from the empty plan whe
     in_every_unbeaten_plan: ["High", "Mid"],
   }
 
-  expect plans_text(found) == """
+  expect protection_text(found) == """
     100 futures of 50 years, seed 7, budget 3,000
     Safe under every plan: Ford, Col
 
