@@ -1,7 +1,7 @@
 // Divides the ranges into territories by their prey, and finds which are within reach of which.
 import graph
 import ./assumptions { Kilometres, TerritoryNeeds }
-import ./survey { Survey }
+import ./free_ground { FreeGround }
 import ./terrain { Cell, Place, Terrain, solid }
 
 // A position in the list of all territories.
@@ -27,7 +27,7 @@ pub fn carve(take land: Terrain, needs: TerritoryNeeds) -> Territories {
     if ground.corridor is not none { ground.barrier = solid }
   }
 
-  var is_free = land.cells.map(ground => {
+  is_free = land.cells.map(ground => {
     ground.place != land.between_ranges()
       and ground.barrier < solid
       and is_at_least(ground.habitat, needs.min_habitat)
@@ -41,34 +41,28 @@ pub fn carve(take land: Terrain, needs: TerritoryNeeds) -> Territories {
   var territories = Territories { all: [], by_cell: List.filled(land.cells.size, none) }
   var search = graph.Search.new(land.cells.size)
   var was_tried = List.filled(land.cells.size, false)
-  most_cells = largest_size(land, needs)
-  var surveyed = Survey.new(land, most_cells)
+  var free = FreeGround.new(land, is_free, most_cells(land, needs))
   for core in cores {
-    if not is_free[core] or was_tried[core] { continue }
+    if not free.has(core) or was_tried[core] { continue }
 
     // A core that's sure to fall short is only grown far enough to find the cells that lose their
-    // turn. So the survey saves time, and changes no territory.
-    if surveyed.most_prey(core, is_free) is some(prey) and not is_at_least(prey, needs.prey) {
-      nearest = grow(land, needs.prey, turns_lost(most_cells), is_free, core, edit search)
+    // turn. So the bound saves time, and changes no territory.
+    if free.most_prey(core) is some(prey) and not is_at_least(prey, needs.prey) {
+      nearest = grow(land, needs.prey, turns_lost(free.most_cells), free, core, edit search)
       for cell in nearest.cells { was_tried[cell] = true }
       continue
     }
 
-    patch = grow(land, needs.prey, most_cells, is_free, core, edit search)
+    patch = grow(land, needs.prey, free.most_cells, free, core, edit search)
     if is_at_least(patch.prey, needs.prey) {
       for cell in patch.cells { territories.by_cell[cell] = territories.all.size }
       territories.all.push(Territory { core, range: land.cells[core].place, prey: patch.prey })
-      surveyed.forget_spans()
-    } else if patch.cells.size == most_cells {
-      for cell in patch.cells[..turns_lost(most_cells)] { was_tried[cell] = true }
-      surveyed.learn(patch.cells, patch.metres)
-      continue
-    }
-
-    // This is now a territory, or else it's a whole pocket of ground that's too poor to have one.
-    for cell in patch.cells {
-      is_free[cell] = false
-      surveyed.forget_prey(cell)
+      free.remove_territory(patch.cells)
+    } else if patch.cells.size == free.most_cells {
+      for cell in patch.cells[..turns_lost(free.most_cells)] { was_tried[cell] = true }
+      free.learn(patch.cells, patch.metres)
+    } else {
+      free.remove_pocket(patch.cells)
     }
   }
 
@@ -76,7 +70,7 @@ pub fn carve(take land: Terrain, needs: TerritoryNeeds) -> Territories {
 }
 
 // The most cells that a territory on this map may have.
-fn largest_size(land: Terrain, needs: TerritoryNeeds) -> Size {
+fn most_cells(land: Terrain, needs: TerritoryNeeds) -> Size {
   for size in 0..land.cells.size {
     if not is_at_least(needs.max_km2, F64(size + 1) * land.cell_km2()) { return size }
   }
@@ -87,7 +81,7 @@ fn largest_size(land: Terrain, needs: TerritoryNeeds) -> Size {
 // When a core falls short, the nearest hundredth of its patch would reach much the same ground, and
 // trying it all would take hours in small cells. A core any further off may well reach prey that
 // this one missed.
-fn turns_lost(patch_size: Size) -> Size { patch_size / 100 }
+fn turns_lost(most_cells: Size) -> Size { most_cells / 100 }
 
 // The cells are nearest first, and `metres` has the walk from the core to each.
 type Patch { cells: List<Cell> = [], metres: List<F64> = [], prey: F64 = 0.0 }
@@ -95,8 +89,8 @@ type Patch { cells: List<Cell> = [], metres: List<F64> = [], prey: F64 = 0.0 }
 fn grow(
   land: Terrain,
   needed_prey: F64,
-  most_cells: Size,
-  is_free: [Bool],
+  cell_limit: Size,
+  free: FreeGround,
   core: Cell,
   edit search: graph.Search,
 ) -> Patch {
@@ -105,9 +99,9 @@ fn grow(
   land.spread(
     edit search,
     core,
-    cell => is_free[cell] and land.cells[cell].place == range,
+    cell => free.has(cell) and land.cells[cell].place == range,
     (cell, metres) => {
-      if patch.cells.size == most_cells { return false }
+      if patch.cells.size == cell_limit { return false }
 
       patch.cells.push(cell)
       patch.metres.push(metres)

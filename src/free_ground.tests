@@ -21,14 +21,14 @@ fn patch_of(land: Terrain, is_free: [Bool], core: Cell, size: Size) -> (List<Cel
 
 test "on even ground the bound is a patch's own prey, once a patch has covered the core" {
   (land, is_free) = (sketch(["A".repeat(60)]), List.filled(60, true))
-  var surveyed = Survey.new(land, 20)
+  var free = FreeGround.new(land, is_free, 20)
   (cells, metres) = patch_of(land, is_free, 30, 20)
-  surveyed.learn(cells, metres)
-  expect surveyed.most_prey(25, is_free)?.round() == 4000.0
-  expect surveyed.most_prey(5, is_free) is none
+  free.learn(cells, metres)
+  expect free.most_prey(25)?.round() == 4000.0
+  expect free.most_prey(5) is none
 
-  surveyed.forget_spans()
-  expect surveyed.most_prey(25, is_free) is none
+  free.remove_territory([35])
+  expect free.most_prey(25) is none
 }
 
 test "no patch holds more prey than its bound, as ground is taken" (seed: u64) {
@@ -36,26 +36,24 @@ test "no patch holds more prey than its bound, as ground is taken" (seed: u64) {
   land = thin_land(edit rng, 16)
   size = rng.between(1, 60)
   var is_free = land.cells.map(ground => ground.place == 0 and ground.barrier < 1.0)
-  var surveyed = Survey.new(land, size)
+  var free = FreeGround.new(land, is_free, size)
   for _ in 0..land.cells.size {
     core = rng.below(land.cells.size)
+    expect free.has(core) == is_free[core]
     if not is_free[core] { continue }
 
     (cells, metres) = patch_of(land, is_free, core, size)
-    if surveyed.most_prey(core, is_free) is some(bound) {
+    if free.most_prey(core) is some(bound) {
       expect cells.size == size
       expect cells.sum(cell => 100.0 * land.cells[cell].prey_per_km2) <= bound
     }
 
     if rng.chance(0.03) {
-      for cell in cells {
-        is_free[cell] = false
-        surveyed.forget_prey(cell)
-      }
-
-      surveyed.forget_spans()
+      for cell in cells { is_free[cell] = false }
+      is_pocket = cells.size < size and rng.chance(0.5)
+      if is_pocket { free.remove_pocket(cells) } else { free.remove_territory(cells) }
     } else if cells.size == size {
-      surveyed.learn(cells, metres)
+      free.learn(cells, metres)
     }
   }
 }
