@@ -40,33 +40,56 @@ pub fn carve(take land: Terrain, needs: TerritoryNeeds) -> Territories {
 
   var territories = Territories { all: [], by_cell: List.filled(land.cells.size, none) }
   var search = graph.Search.new(land.cells.size)
-  var was_tried = List.filled(land.cells.size, false)
+  var has_lost_turn = List.filled(land.cells.size, false)
   var free = FreeGround.new(land, is_free, most_cells(land, needs))
   for core in cores {
-    if not free.has(core) or was_tried[core] { continue }
+    if not free.has(core) or has_lost_turn[core] { continue }
 
-    // A core that's sure to fall short is only grown far enough to find the cells that lose their
-    // turn. So the bound saves time, and changes no territory.
-    if free.most_prey(core) is some(prey) and not is_at_least(prey, needs.prey) {
-      nearest = grow(land, needs.prey, turns_lost(free.most_cells), free, core, edit search)
-      for cell in nearest.cells { was_tried[cell] = true }
-      continue
-    }
-
-    patch = grow(land, needs.prey, free.most_cells, free, core, edit search)
-    if is_at_least(patch.prey, needs.prey) {
-      for cell in patch.cells { territories.by_cell[cell] = territories.all.size }
-      territories.all.push(Territory { core, range: land.cells[core].place, prey: patch.prey })
-      free.remove_territory(patch.cells)
-    } else if patch.cells.size == free.most_cells {
-      for cell in patch.cells[..turns_lost(free.most_cells)] { was_tried[cell] = true }
-      free.learn(patch.cells, patch.metres)
-    } else {
-      free.remove_pocket(patch.cells)
+    match try_core(land, needs.prey, edit free, core, edit search) {
+      :territory(patch) => {
+        for cell in patch.cells { territories.by_cell[cell] = territories.all.size }
+        territories.all.push(Territory { core, range: land.cells[core].place, prey: patch.prey })
+        free.remove_territory(patch.cells)
+      }
+      :falls_short(nearest) => for cell in nearest { has_lost_turn[cell] = true }
+      :poor_pocket(cells) => free.remove_pocket(cells)
     }
   }
 
   territories
+}
+
+// What comes of a core's turn.
+type Attempt =
+  | territory(Patch)
+  | falls_short(nearest: List<Cell>)  // Its largest area is too poor, so these lose their turn.
+  | poor_pocket(List<Cell>)           // It can reach only these cells, and they're too poor.
+
+// It changes no cell of `free`, but improves its bound.
+fn try_core(
+  land: Terrain,
+  needed_prey: F64,
+  edit free: FreeGround,
+  core: Cell,
+  edit search: graph.Search,
+) -> Attempt {
+  // When a core falls short, the nearest hundredth of its patch would reach much the same ground,
+  // and trying it all would take hours in small cells. A core any further off may well reach prey
+  // that this one missed.
+  turns_lost = free.most_cells / 100
+
+  // A core that's sure to fall short is only grown far enough to find those cells. So the bound
+  // saves time, and changes no territory.
+  if free.most_prey(core) is some(prey) and not is_at_least(prey, needed_prey) {
+    return :falls_short(grow(land, needed_prey, turns_lost, free, core, edit search).cells)
+  }
+
+  patch = grow(land, needed_prey, free.most_cells, free, core, edit search)
+  if is_at_least(patch.prey, needed_prey) { return :territory(patch) }
+  if patch.cells.size < free.most_cells { return :poor_pocket(patch.cells) }
+
+  free.learn(patch.cells, patch.metres)
+  :falls_short(patch.cells[..turns_lost])
 }
 
 // The most cells that a territory on this map may have.
@@ -77,11 +100,6 @@ fn most_cells(land: Terrain, needs: TerritoryNeeds) -> Size {
 
   land.cells.size
 }
-
-// When a core falls short, the nearest hundredth of its patch would reach much the same ground, and
-// trying it all would take hours in small cells. A core any further off may well reach prey that
-// this one missed.
-fn turns_lost(most_cells: Size) -> Size { most_cells / 100 }
 
 // The cells are nearest first, and `metres` has the walk from the core to each.
 type Patch { cells: List<Cell> = [], metres: List<F64> = [], prey: F64 = 0.0 }
