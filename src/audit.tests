@@ -3,11 +3,12 @@
 import random
 import ./assumptions { Movement, Year }
 import ./cats { CatId, Sex }
-import ./future { Event, Future, Happening, World }
+import ./future { Event, Future, Happening }
 import ./outcomes { Standing }
 import ./population { Account }
 import ./sketches { lost_in, sketched_study, steady_rates }
 import ./study { Study }
+import ./world { World }
 
 const width = 6
 const cell_count = 24

@@ -1,5 +1,6 @@
-import ./assumptions { Movement, Uncertain, UncertainRates }
+import ./assumptions { Movement, Uncertain, UncertainRates, Year }
 import ./sketches { exactly, lost_in, sketched_study, steady_rates }
+import ./study { Study }
 
 // Returns the season of each event that `is_wanted` accepts.
 fn times(study: Study, seasons: Int, is_wanted: fn(Happening) -> Bool) -> List<Time> {

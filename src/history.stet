@@ -2,10 +2,11 @@
 import csv
 import ./assumptions { between_ranges_name }
 import ./cats { CatId, season_of, seasons_per_year, year_of }
-import ./future { Event, Future, World }
+import ./future { Event, Future }
 import ./study { Study }
 import ./terrain { Place }
 import ./trials { Count }
+import ./world { World }
 
 // Picks out one of the futures that a forecast with this seed runs.
 pub data Choice { seed: Int, number: Count, years: Count, closed: List<Size> }

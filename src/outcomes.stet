@@ -1,7 +1,8 @@
 // What becomes of each range in one future.
-import ./future { Era, Future, World }
+import ./future { Future }
 import ./pairs { has_mate }
 import ./population { Account }
+import ./world { Era, World }
 
 // How a range stands at the end of a season. Cats that are only passing through don't count.
 pub type Standing =

@@ -1,11 +1,11 @@
 // A report's figures, worked out the plain way from the outcomes of its futures.
-import ./future { World }
 import ./noise { Difference }
 import ./outcomes { Outcome }
 import ./population { Account }
 import ./sign_flips { plain_exact_noise }
 import ./study { Study }
 import ./trials { RangeSummary, Settings }
+import ./world { World }
 
 pub fn plain_futures(study: Study, closed: [Size], settings: Settings) -> List<List<Outcome>> {
   world = World.new(study, closed)

@@ -3,11 +3,11 @@
 import parallel
 import ./assumptions { Corridor, Year }
 import ./cats { seasons_per_year }
-import ./future { World }
 import ./noise { Difference, Family }
 import ./outcomes { Outcome }
 import ./population { Account }
 import ./study { Study }
+import ./world { World }
 
 // The bound only keeps the arithmetic in range. No run that long would finish.
 pub type Count = Int where 1 <= it <= 1_000_000_000
