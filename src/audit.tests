@@ -240,12 +240,12 @@ test "every season of a future keeps the rules" (seed: u16, closes_0: Bool, clos
   movement = each(Movement {}, random_movement(seed))
   years = each(List.filled(2, Year(1)), random_years(seed))
   study = lost_in(study_of(marks, movement), years)
-  var closed = List<Size>()
-  if closes_1 and marks.has('1') { closed.push(1) }
-  if closes_0 and marks.has('0') { closed.push(0) }
-  world = World.new(study, closed, 20)
+  var lost = List<Size>()
+  if closes_1 and marks.has('1') { lost.push(1) }
+  if closes_0 and marks.has('0') { lost.push(0) }
+  world = World.new(study, lost, 20)
   number = 1 + Int(seed) % 8
-  closing_years: List<Int?> = List.filled_by(2, at => if closed.has(at) { years[at] } else { none })
+  closing_years: List<Int?> = List.filled_by(2, at => if lost.has(at) { years[at] } else { none })
   var audit = Audit {
     marks,
     cores: study.layouts[number - 1].all.map(territory => territory.core),

@@ -1,4 +1,4 @@
-// Runs the same futures with all corridors open and with each one closed, and ranks the closures.
+// Runs the same futures with all corridors open and with each one lost, and ranks the closures.
 import json { Json }
 import ./noise { Difference }
 import ./ranking
@@ -33,7 +33,7 @@ pub data Forecast {
 // it.
 Forecast is Json { settings as "plan" }
 
-// Whether the futures with one of the named corridors closed can be told from those with the other.
+// Whether the futures with one of the named corridors lost can be told from those with the other.
 spec fn futures_separate(study: Study, settings: Settings, one_name: Str, other_name: Str) -> Bool {
   opaque
   corridors = study.assumptions.corridors
@@ -53,7 +53,7 @@ spec fn futures_separate(study: Study, settings: Settings, one_name: Str, other_
 
 // It may use no clock or outside randomness, so the study and the settings alone decide the result.
 pub fn run(study: Study, settings: Settings) -> Forecast uses nothing {
-  // Every range's totals reconcile, with all corridors open and with each one closed.
+  // Every range's totals reconcile, with all corridors open and with each one lost.
   claim result.ranges.size == study.assumptions.ranges.size
   claim every range in result.ranges { range.summary.account.reconciles() }
   claim every closure in result.closures {
@@ -73,8 +73,8 @@ pub fn run(study: Study, settings: Settings) -> Forecast uses nothing {
 
   corridors = study.assumptions.corridors
   open = run_trials(study, [], settings)
-  closed = List.filled_by(corridors.size, corridor => run_trials(study, [corridor], settings))
-  scores = closed.map(by_range => harms(by_range, settings))
+  losses = List.filled_by(corridors.size, corridor => run_trials(study, [corridor], settings))
+  scores = losses.map(by_range => harms(by_range, settings))
   ranked = ranking.rank(harms(open, settings), scores, corridors.size + 1)
 
   // These steps carry the ranking's ties from the corridors' positions over to their names.
@@ -116,17 +116,21 @@ pub fn run(study: Study, settings: Settings) -> Forecast uses nothing {
     is_tied: entry.is_tied,
     extra_pairless_years: in_years(entry.effect),
     clearly_worse_than: entry.ahead_of.map(other => corridors[other].name),
-    ranges: changes(open, closed[entry.choice], corridors.size),
+    ranges: changes(open, losses[entry.choice], corridors.size),
   })
 
   Forecast { settings, lost_later: later_losses(corridors), ranges, closures }
 }
 
-fn changes(open: [RangeTrials], closed: [RangeTrials], corridor_count: Int) -> List<ChangedRange> {
-  extra = extra_years_by_range(closed, open, corridor_count)
-  List.filled_by(closed.size, at => ChangedRange {
-    name: closed[at].name,
+fn changes(
+  open: [RangeTrials],
+  with_loss: [RangeTrials],
+  corridor_count: Int,
+) -> List<ChangedRange> {
+  extra = extra_years_by_range(with_loss, open, corridor_count)
+  List.filled_by(with_loss.size, at => ChangedRange {
+    name: with_loss[at].name,
     extra_pairless_years: extra[at],
-    summary: closed[at].summary,
+    summary: with_loss[at].summary,
   })
 }

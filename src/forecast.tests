@@ -118,11 +118,11 @@ fn check_every_figure(settings: Settings) {
   expect found.closures.map(closure => closure.corridor).sorted() == names
   for closure in found.closures {
     corridor = names.find(closure.corridor) else panic("the names were just compared")
-    closed = plain_futures(study, [corridor], settings)
+    with_loss = plain_futures(study, [corridor], settings)
     all = [0, 1, 2]
     check_difference(
       closure.extra_pairless_years,
-      plain_difference(pairless_years(closed, all), pairless_years(open, all), for_ranking),
+      plain_difference(pairless_years(with_loss, all), pairless_years(open, all), for_ranking),
     )
     expect closure.is_tied == found.closures.any(
       other => other.corridor != closure.corridor and other.rank == closure.rank
@@ -130,10 +130,10 @@ fn check_every_figure(settings: Settings) {
 
     expect closure.ranges.map(range => range.name) == ["A", "B", "C"]
     for at, range in closure.ranges {
-      check_summary(range.summary, closed.map(by_range => by_range[at]))
+      check_summary(range.summary, with_loss.map(by_range => by_range[at]))
       check_difference(
         range.extra_pairless_years,
-        plain_difference(pairless_years(closed, [at]), pairless_years(open, [at]), for_ranges),
+        plain_difference(pairless_years(with_loss, [at]), pairless_years(open, [at]), for_ranges),
       )
     }
   }

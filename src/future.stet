@@ -35,9 +35,9 @@ pub type Future {
   pub readonly events: List<Event> = [],
 }
 
-// The same seed and number give the same rates and first cats, whichever corridors are closed.
+// The same seed and number give the same rates and first cats, whichever corridors are lost.
 pub fn Future.new(world: World, seed: Int, number: Int) -> Future {
-  // Futures take the eight layouts in turn, whatever the seed and whatever is closed.
+  // Futures take the eight layouts in turn, whatever the seed and whatever is lost.
   claim if number >= 1 { result.layout == (number - 1) % 8 }
 
   var rng = random.stream(seed, number)

@@ -8,12 +8,13 @@ import ./terrain { Place }
 import ./trials { Count }
 import ./world { World }
 
-// Picks out one of the futures that a forecast with this seed runs.
-pub data Choice { seed: Int, number: Count, years: Count, closed: List<Size> }
+// Picks out one of the futures that a forecast with this seed runs. `lost` has positions in the
+// study's corridors.
+pub data Choice { seed: Int, number: Count, years: Count, lost: List<Size> }
 
 // Writes a CSV row for each place in each season.
 pub fn ledger<E>(study: Study, choice: Choice, write: fn(Str) fails E) {
-  world = World.new(study, choice.closed, choice.years)
+  world = World.new(study, choice.lost, choice.years)
   var played = Future.new(world, choice.seed, choice.number)
   var rows = csv.Writer.for_people(',', line_ending: :lf)
   rows.write_row([
@@ -34,7 +35,7 @@ pub data NoSuchCat { id: CatId }
 
 // Writes a line for each event, or for each in the life of `only`, which includes its cubs' births.
 pub fn diary<E>(study: Study, choice: Choice, only: CatId?, write: fn(Str) fails E) {
-  world = World.new(study, choice.closed, choice.years)
+  world = World.new(study, choice.lost, choice.years)
   var played = Future.new(world, choice.seed, choice.number)
   write(diary_lines(study, "Start", played.events, only))
   for now in 0..choice.years * seasons_per_year {

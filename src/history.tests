@@ -3,7 +3,7 @@ import ./sketches { exactly, sketched_study, steady_rates }
 
 fn told(study: Study, years: Count, only: CatId?, number: Count = 1) -> Text {
   var text = ""
-  diary(study, Choice { seed: 1, number, years, closed: [] }, only, lines => text.add(lines))
+  diary(study, Choice { seed: 1, number, years, lost: [] }, only, lines => text.add(lines))
   text
 }
 
@@ -32,7 +32,7 @@ test "a diary tells of a death from old age" {
 test "a future's diary has the births and deaths in its ledger" (number: Count) {
   study = sketched_study(["AA.B"], [(2, 2), (1, 0)], steady_rates(3.0, 0.8))
   var rows = ""
-  ledger(study, Choice { seed: 1, number, years: 10, closed: [] }, text => rows.add(text))
+  ledger(study, Choice { seed: 1, number, years: 10, lost: [] }, text => rows.add(text))
 
   (column, deed_words) = each((4, " is born "), (5, " dies "))
   total = rows.lines()[1..].sum(row => row.split(',').get(column)?.to_int() else panic("no count"))

@@ -77,14 +77,14 @@ fn protect(folder: cli.File, budget: Cost, options: ManyFutures) {
 }
 
 fn choose(loaded: Study, options: OneFuture) -> Choice {
-  var closed = List<Size>()
+  var lost = List<Size>()
   for name in options.close {
     position = loaded.assumptions.corridors.find_where(corridor => corridor.name == name)
       else fail NoSuchCorridor { name }
-    closed.push(position)
+    lost.push(position)
   }
 
-  Choice { seed: options.seed, number: options.future, years: options.years, closed }
+  Choice { seed: options.seed, number: options.future, years: options.years, lost }
 }
 
 fn run(command: Command) {

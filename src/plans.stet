@@ -110,7 +110,7 @@ fn adding(corridor: Size, cost: Cost, plans: [Plan], budget: Cost) -> List<Plan>
 }
 
 // The positions of the corridors that are lost under this plan.
-pub fn Plan.closed(self, corridors: [Corridor]) -> List<Size> {
+pub fn Plan.lost(self, corridors: [Corridor]) -> List<Size> {
   claim every at, corridor in corridors {
     result.has(at) == not (corridor.safe or @protected.has(at))
   }

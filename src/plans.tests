@@ -22,7 +22,7 @@ test "a safe corridor is in no plan, and no plan closes it" {
   var corridors = costing([1, 0, 1])
   corridors[1].safe = true
   expect listed(9, corridors) == [[], [0], [2], [0, 2]]
-  expect within(9, corridors).map(plan => plan.closed(corridors)) == [[0, 2], [2], [0], []]
+  expect within(9, corridors).map(plan => plan.lost(corridors)) == [[0, 2], [2], [0], []]
 }
 
 test "256 plans are listed, and 257 are refused" {

@@ -173,7 +173,7 @@ pub fn run(study: Study, budget: Cost, settings: Settings) -> Protection uses no
 }
 
 fn play(study: Study, plan: Plan, settings: Settings) -> List<RangeTrials> {
-  run_trials(study, plan.closed(study.assumptions.corridors), settings)
+  run_trials(study, plan.lost(study.assumptions.corridors), settings)
 }
 
 fn names(plan: Plan, corridors: [Corridor]) -> List<Text> {

@@ -65,12 +65,12 @@ fn correction(comparisons: Int) -> Correction {
 }
 
 fn futures_under(study: Study, kept: [Text], settings: Settings) -> List<List<Outcome>> {
-  var closed = List<Size>()
+  var lost = List<Size>()
   for at, corridor in study.assumptions.corridors {
-    if not corridor.safe and not kept.has(corridor.name) { closed.push(at) }
+    if not corridor.safe and not kept.has(corridor.name) { lost.push(at) }
   }
 
-  plain_futures(study, closed, settings)
+  plain_futures(study, lost, settings)
 }
 
 fn check_every_figure(study: Study, budget: Cost, settings: Settings) {

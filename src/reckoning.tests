@@ -7,8 +7,8 @@ import ./study { Study }
 import ./trials { RangeSummary, Settings }
 import ./world { World }
 
-pub fn plain_futures(study: Study, closed: [Size], settings: Settings) -> List<List<Outcome>> {
-  world = World.new(study, closed)
+pub fn plain_futures(study: Study, lost: [Size], settings: Settings) -> List<List<Outcome>> {
+  world = World.new(study, lost)
   List.filled_by(
     settings.futures,
     at => outcomes.play(world, settings.seed, at + 1, settings.years * 4),

@@ -28,11 +28,11 @@ pub data RangeSummary {
 // One range in every future.
 pub data RangeTrials { name: Text, summary: RangeSummary, pairless_seasons: List<Int> }
 
-pub fn run_trials(study: Study, closed: [Size], settings: Settings) -> List<RangeTrials> {
+pub fn run_trials(study: Study, lost: [Size], settings: Settings) -> List<RangeTrials> {
   claim result.size == study.assumptions.ranges.size
   claim every range in result { range.summary.account.reconciles() }
 
-  world = World.new(study, closed, settings.years)
+  world = World.new(study, lost, settings.years)
   futures = parallel.filled_by(settings.futures, at => {
     outcomes.play(world, settings.seed, at + 1, settings.years * seasons_per_year)
   })
