@@ -1,5 +1,5 @@
 // Puts a study's files together, and refuses those that don't agree with each other.
-import ./assumptions { Assumptions, Code, Corridor, Fraction }
+import ./assumptions { Assumptions, Code, Corridor, Fraction, Range }
 import ./grid { Extent, Grid }
 import ./layouts
 import ./terrain { Cell, Ground, Place, Terrain }
@@ -44,25 +44,29 @@ pub fn Study.new(take assumed: Assumptions, take land: Terrain, warn: fn(Str)) -
     }
   }
 
-  for at, corridor in assumed.corridors {
+  check_corridors(land, assumed.corridors)
+
+  // Carving can take minutes, so the warnings that don't need it come first. All three come before
+  // the ranges are checked, since large cells may be why one has no room for its cats.
+  warn_of_speckle(land, warn)
+  warn_of_shut_corridors(land, assumed.corridors, warn)
+  carved = layouts.carve_all(land, assumed.territory)
+  warn_of_large_cells(carved, assumed, warn)
+
+  check_ranges(land, carved, assumed.ranges)
+  Study { assumptions: assumed, land, layouts: carved }
+}
+
+fn check_corridors(land: Terrain, corridors: [Corridor]) {
+  for at, corridor in corridors {
     if not land.cells.any(ground => ground.corridor == at) {
       fail Problem { file: "corridors.asc", reason: "{corridor.name} has no cells" }
     }
   }
+}
 
-  warn_of_map(land, assumed.corridors, warn)
-  carved = layouts.carve_all(land, assumed.territory)
-
-  // These come before the refusals, since large cells may be why a range has no room for its cats.
-  for place, range in assumed.ranges {
-    if carved.any(layout => layout.have_excess_prey(place, assumed.territory)) {
-      warn(
-        "{range.name} may have too few territories, as they hold over a quarter more prey than they need: try smaller cells"
-      )
-    }
-  }
-
-  for place, range in assumed.ranges {
+fn check_ranges(land: Terrain, carved: [Territories], ranges: [Range]) {
+  for place, range in ranges {
     if not land.cells.any(ground => ground.place == place) {
       fail Problem { file: "ranges.asc", reason: "{range.name} has no cells outside corridors" }
     }
@@ -75,22 +79,31 @@ pub fn Study.new(take assumed: Assumptions, take land: Terrain, warn: fn(Str)) -
       }
     }
   }
-
-  Study { assumptions: assumed, land, layouts: carved }
 }
 
-// Warns of what can make a corridor look cheaper to lose than it is.
-fn warn_of_map(land: Terrain, corridors: [Corridor], warn: fn(Str)) {
+fn warn_of_speckle(land: Terrain, warn: fn(Str)) {
   if land.extent.cell_metres < 1000.0 {
     warn(
       "in cells under 1 km, speckle in habitat can shorten walks and understate harms: try averaging to 1 km cells"
     )
   }
+}
 
+fn warn_of_shut_corridors(land: Terrain, corridors: [Corridor], warn: fn(Str)) {
   for at, corridor in corridors {
     if land.is_drawn_shut(at) {
       warn(
         "{corridor.name} may look free to lose, as no cat can walk all through it: check it for gaps, solid barriers and habitat with no data"
+      )
+    }
+  }
+}
+
+fn warn_of_large_cells(carved: [Territories], assumed: Assumptions, warn: fn(Str)) {
+  for place, range in assumed.ranges {
+    if carved.any(layout => layout.have_excess_prey(place, assumed.territory)) {
+      warn(
+        "{range.name} may have too few territories, as they hold over a quarter more prey than they need: try smaller cells"
       )
     }
   }

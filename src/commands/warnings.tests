@@ -155,3 +155,16 @@ test "every command warns of one large cell before it refuses the cats that don'
     }
   })
 }
+
+test "the three warnings come in order, but none if a corridor has no cells" with scenarios {
+  with_program(() => {
+    land = with_cell_metres(with_prey(sketch(["A0.0"]), [2000.0, 0.0, 0.0, 0.0]), 500.0)
+    write_study(land, [("Alt", 1, 0)], [high_pass])
+    expect run_command("follow study --years 1").stderr
+      == speckle_warning + shut_warning("High Pass") + large_cells_warning("Alt")
+
+    write_study(land, [("Alt", 1, 0)], [high_pass, low_pass])
+    expect run_command("follow study --years 1")
+      == CommandResult { exit_code: 1, stderr: "leopards: corridors.asc: Low Pass has no cells\n" }
+  })
+}
