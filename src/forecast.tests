@@ -1,7 +1,7 @@
 import random
 import ./assumptions { Movement, TerritoryNeeds }
 import ./reckoning {
-  Correction, check_difference, check_summary, pairless_years, plain_difference, plain_futures,
+  check_difference, check_summary, pairless_years, plain_difference, plain_futures,
 }
 import ./sketches { childless, moved, sketch, sketched_study, steady_rates, study_on }
 import ./trials { Count }
@@ -102,10 +102,8 @@ test "the seed alone decides the forecast" {
 
 // This works out a forecast the plain way, from the outcomes of its futures.
 fn check_every_figure(settings: Settings) {
-  three = Correction { comparisons: 3, deviations: 2.39397980 }
-  six = Correction { comparisons: 6, deviations: 2.63825727 }
-  nine = Correction { comparisons: 9, deviations: 2.77292129 }
-  (map, for_ranking, for_ranges) = each(("BB0AAAA1C", three, six), ("BB0AAAA1C2", six, nine))
+  // Each map comes with its numbers of comparisons.
+  (map, for_ranking, for_ranges) = each(("BB0AAAA1C", 3, 6), ("BB0AAAA1C2", 6, 9))
   study = sketched_study([map], [(3, 2), (0, 1), (1, 1)], steady_rates(4.0, 0.8))
   found = run(study, settings)
   open = plain_futures(study, [], settings)

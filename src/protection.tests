@@ -3,7 +3,7 @@ import ./assumptions { Year }
 import ./forecast
 import ./outcomes { Outcome }
 import ./reckoning {
-  Correction, check_difference, check_summary, pairless_years, plain_difference, plain_futures,
+  check_difference, check_summary, pairless_years, plain_difference, plain_futures,
 }
 import ./sketches { lost_in, sketched_study, steady_rates }
 
@@ -42,27 +42,7 @@ test "the order of the study's corridors, and their costs, change no plan's figu
   }
 }
 
-// What follows works out the report the plain way, from the ticket's words.
-
-// The normal tables' thresholds, for the numbers of comparisons that up to eight plans can need.
-table deviations(comparisons: Int) -> F64 {
-  1    => 1.95996398
-  3    => 2.39397980
-  6    => 2.63825727
-  9    => 2.77292129
-  10   => 2.80703377
-  12   => 2.86526024
-  15   => 2.93519947
-  18   => 2.99131612
-  21   => 3.03807430
-  28   => 3.12373463
-  else => panic("no threshold is listed")
-}
-
-fn correction(comparisons: Int) -> Correction {
-  divisor = if comparisons == 0 { 1 } else { comparisons }
-  Correction { comparisons: divisor, deviations: deviations(divisor) }
-}
+// What follows works out the report the plain way, by the rules in README.md.
 
 fn futures_under(study: Study, kept: [Text], settings: Settings) -> List<List<Outcome>> {
   var lost = List<Size>()
@@ -83,7 +63,7 @@ fn check_every_figure(study: Study, budget: Cost, settings: Settings) {
   expect found.safe == corridors.filter_map(one => if one.safe { "{one.name}" } else { none })
 
   count = allowed.size
-  (for_plans, for_ranges) = (correction(count * (count - 1) / 2), correction(3 * (count - 1)))
+  (for_plans, for_ranges) = (count * (count - 1) / 2, 3 * (count - 1))
   unprotected = futures_under(study, [], settings)
   baseline = pairless_years(unprotected, [0, 1, 2])
   all_open = pairless_years(plain_futures(study, [], settings), [0, 1, 2])

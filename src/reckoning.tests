@@ -19,15 +19,28 @@ pub fn pairless_years(futures: [List<Outcome>], ranges: [Int]) -> List<F64> {
   futures.map(by_range => F64(ranges.sum(range => by_range[range].pairless_seasons)) / 4.0)
 }
 
-// `deviations` is the threshold that the normal tables give for that many comparisons.
-pub data Correction { comparisons: Int, deviations: F64 }
+// The normal tables' thresholds, for the numbers of comparisons that these tests need.
+table deviations(comparisons: Int) -> F64 {
+  1    => 1.95996398
+  3    => 2.39397980
+  6    => 2.63825727
+  9    => 2.77292129
+  10   => 2.80703377
+  12   => 2.86526024
+  15   => 2.93519947
+  18   => 2.99131612
+  21   => 3.03807430
+  28   => 3.12373463
+  else => panic("no threshold is listed")
+}
 
-pub fn plain_difference(first: [F64], second: [F64], correction: Correction) -> Difference {
+pub fn plain_difference(first: [F64], second: [F64], comparisons: Int) -> Difference {
+  divisor = if comparisons == 0 { 1 } else { comparisons }
   gaps = List.filled_by(first.size, at => first[at] - second[at])
   noise = if gaps.count(gap => gap != 0.0) <= 20 {
-    plain_exact_noise(gaps, correction.comparisons)
+    plain_exact_noise(gaps, divisor)
   } else {
-    correction.deviations * gaps.sum(gap => gap * gap).sqrt() / F64(gaps.size)
+    deviations(divisor) * gaps.sum(gap => gap * gap).sqrt() / F64(gaps.size)
   }
 
   Difference { mean: gaps.sum() / F64(gaps.size), noise }

@@ -46,16 +46,34 @@ pub fn with_prey(take land: Terrain, densities: [F64]) -> Terrain {
   land
 }
 
+// A sketch with one of these marks drawn for each cell.
+fn random_sketch(edit rng: Rng, marks: Str, columns: Size, row_count: Size) -> Terrain {
+  rows = List.filled_by(row_count, _ => {
+    List.filled_by(columns, _ => marks.bytes[rng.below(marks.size)]).utf8_lossy()
+  })
+
+  sketch(rows.map(row => row[..]))
+}
+
+// Up to 14 by 14 cells of two ranges, with walls, corridors, bare ground and uneven prey.
+pub fn patchy_land(edit rng: Rng) -> Terrain {
+  (columns, marks) = (rng.between(1, 14), "AAAAAAAAAAAAAAAAAAAAB.#0"[..rng.between(20, 24)])
+  rows = rng.between(1, 14)
+  var land = random_sketch(edit rng, marks, columns, rows)
+  bareness = rng.float()
+  for edit ground in land.cells {
+    ground.prey_per_km2 = if rng.chance(bareness) { 0.0 } else { F64(rng.between(1, 4)) }
+  }
+
+  land
+}
+
 // One range with walls and gaps, up to `longest_side` cells each way. It has 0 or 1 prey per km²,
 // but for a few small meadows.
 pub fn thin_land(edit rng: Rng, longest_side: Int) -> Terrain {
   marks = "AAAAAAAAAAAAAAAA.#.#.#.#"[..rng.between(16, 24)]
-  columns = rng.between(longest_side / 2, longest_side)
-  rows = List.filled_by(rng.between(1, longest_side), _ => {
-    List.filled_by(columns, _ => marks.bytes[rng.below(marks.size)]).utf8_lossy()
-  })
-
-  var land = sketch(rows.map(row => row[..]))
+  (columns, rows) = (rng.between(longest_side / 2, longest_side), rng.between(1, longest_side))
+  var land = random_sketch(edit rng, marks, columns, rows)
   thin = rng.below(2)
   meadows = List.filled_by(rng.between(1, 12), _ => (rng.below(land.cells.size), rng.between(1, 3)))
   for cell, edit ground in land.cells {

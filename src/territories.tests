@@ -1,6 +1,6 @@
 import random
 import ./layouts
-import ./sketches { moved, sketch, thin_land, with_cell_metres }
+import ./sketches { moved, patchy_land, sketch, thin_land, with_cell_metres }
 
 // A sketch's cell has 100 km² and 200 prey.
 fn count(rows: [Str], needs: TerritoryNeeds) -> Int { carve(sketch(rows), needs).all.size }
@@ -165,22 +165,6 @@ fn meadow(cell_metres: Int, east_km: F64, south_km: F64) -> Terrain {
 test "such a meadow has its territory wherever it lies, in large cells or small" {
   land = meadow(each(2000, 1000, 500), each(13.0, 24.3, 47.0), each(13.0, 35.6))
   expect carve(land, TerritoryNeeds {}).all.size == 1
-}
-
-// Up to 14 by 14 cells of two ranges, with walls, corridors, bare ground and uneven prey.
-fn patchy_land(edit rng: random.Rng) -> Terrain {
-  (columns, marks) = (rng.between(1, 14), "AAAAAAAAAAAAAAAAAAAAB.#0"[..rng.between(20, 24)])
-  rows = List.filled_by(rng.between(1, 14), _ => {
-    List.filled_by(columns, _ => marks.bytes[rng.below(marks.size)]).utf8_lossy()
-  })
-
-  var land = sketch(rows.map(row => row[..]))
-  bareness = rng.float()
-  for edit ground in land.cells {
-    ground.prey_per_km2 = if rng.chance(bareness) { 0.0 } else { F64(rng.between(1, 4)) }
-  }
-
-  land
 }
 
 // The shortest walk to each cell, found by trying every step until none shortens any.
