@@ -2,20 +2,18 @@
 """Runs the built program on the example study."""
 import csv
 import json
-import os
 import shutil
-import subprocess
 from collections import Counter, defaultdict
-from pathlib import Path
 
-STUDY = Path("five-ranges")
-shutil.copytree(Path(__file__).resolve().parent.parent / "examples" / STUDY, STUDY)
+import studies
+
+shutil.copytree(studies.EXAMPLE, studies.STUDY)
 
 
 def run(command, *options):
-    arguments = [os.environ["PROGRAM"], command, STUDY, *options]
-    finished = subprocess.run(arguments, capture_output=True, text=True)
-    assert (finished.returncode, finished.stderr) == (0, ""), finished.stderr
+    """Returns what the command prints. The example gets no warning."""
+    finished = studies.run(command, *options)
+    assert finished.stderr == "", finished.stderr
     return finished.stdout
 
 
@@ -27,7 +25,7 @@ def check_ranking():
     assert {closure["corridor"] for closure in closures[:2]} == {"Juniper Gap", "Marmot Pass"}
     assert closures[2]["rank"] == 3
 
-    # These are the seasons that each closure added before corridors had years.
+    # These are the seasons that each closure adds. If they change, so may README.md's figures.
     seasons = [round(closure["extra_pairless_years"]["mean"] * 300 * 4) for closure in closures]
     assert seasons == [14789, 11672, 3105, 1552, 744]
 
@@ -85,10 +83,10 @@ def check_diaries(name, year):
 check_ranking()
 check_commands_agree()
 
-study = json.loads((STUDY / "study.json").read_text())
+study = studies.example_assumptions()
 for corridor, year in zip(study["corridors"], [12, 1, 20, 12, 51], strict=True):
     corridor["lost_in_year"] = year
-(STUDY / "study.json").write_text(json.dumps(study))
+studies.write_assumptions(study)
 check_commands_agree()
 check_diaries("Eagle Pass", 12)
 check_diaries("Juniper Gap", 20)
