@@ -1,14 +1,19 @@
 # Snow Leopard Range Futures
 
-Follows simulated snow leopards as they claim territories and disperse between mountain ranges, and
-ranks the corridors whose loss would most endanger small populations, and the sets of them that a
-budget could protect.
+This command helps researchers argue for protecting particular passes, or **corridors**, between
+mountain ranges. You give it a **study**, which is a set of maps with uncertain rates of birth and
+survival. It follows simulated snow leopards through many possible **futures**, and ranks the
+corridors whose loss would most endanger small populations. It can also say which of them a budget
+should protect. Read [Limits](#limits) before you rely on a figure.
+
+## Ranking the corridors
+Build the program, and run it on the example, whose map and rates are invented:
 
     stet build -o tmp/leopards
     tmp/leopards rank examples/five-ranges
 
-That plays 1,000 futures of 50 years with every corridor open, and the same futures with each one
-closed. It reports how often each range empties and is resettled, what each closure changes, and:
+In about 5 seconds, that plays 1,000 futures of 50 years with every corridor open, and the same
+futures with each one closed. The report includes this table:
 
     Rank      Corridor          Harm  Noise  Effect
     1         Juniper Gap     +11.62  ±1.79  loss harms
@@ -17,25 +22,33 @@ closed. It reports how often each range empties and is resettled, what each clos
     3 (tied)  Shepherd's Col   +1.59  ±0.85  loss harms
     5         Ibex Saddle      +0.45  ±0.84  within noise
 
-`rank` takes `--futures`, `--years`, `--seed` and `--json`. To look inside one of its futures, print
-each season's counts as CSV, the diary of all its cats, or the life of one:
+- A range is **pairless** whenever no female there can breed.
+- A corridor's **harm** is the mean number of pairless years that closing it adds, summed over the
+  ranges. Large ranges seldom lose their last pair, so the small ones decide it.
+- **Noise** is the largest harm that chance could plausibly give. A harm is clear only if it's
+  larger than its noise, which more futures will shrink.
+- A corridor ranks above another only if their difference is clear too. Otherwise they're **tied**,
+  along with any that lie between them.
+
+The other tables say how each range fares, and what each closure changes. A range **empties** when
+no cat holds a territory there, and is **resettled** when it next has a female who can breed.
+
+`rank` takes `--futures`, `--years`, `--seed` and `--json`. To look inside one future, print each
+season's counts as CSV, the diary of all its cats, or the life of one:
 
     tmp/leopards ledger examples/five-ranges --future 7 --close "Juniper Gap"
     tmp/leopards follow examples/five-ranges --years 3
     tmp/leopards follow examples/five-ranges 104
 
-Give `--close` several times to close several corridors, whether or not they're safe.
-
-The example's map and rates are invented. It takes 5 seconds on four cores, and a map the size of
-Kyrgyzstan, in 1 km cells with eight corridors, about 3½ minutes and 170 MB. Every future is kept
-until the end, which for the example is about 1 GB a million. A study that can't be read or is wrong
-exits with 1, and a wrong command line with 2.
+Give `--close` once for each corridor that you want closed, even one that the study marks as safe.
+Every command exits with 1 if the study is wrong or unreadable, and with 2 if the command line is
+wrong.
 
 ## Choosing what a budget protects
 `rank` closes one corridor at a time, so passes that stand in for each other look cheap to lose.
-`protect` takes the same options and a budget, and plays the same futures under every **plan**: each
-set of corridors that aren't safe, and whose costs fit the budget. A plan's own corridors and the
-safe ones stay open, and all the others are closed together.
+`protect` takes the same options and a budget, and plays the same futures under every **plan**. A
+plan is a set of corridors that aren't safe, and whose costs fit the budget. Its own corridors and
+the safe ones stay open, and all the others are lost.
 
     tmp/leopards protect examples/five-ranges --budget 2
 
@@ -52,69 +65,13 @@ The example's corridors cost 1 each, which gives 16 plans:
     Keeping every corridor open saves +27.99 ±4.19.
     In every unbeaten plan: Juniper Gap, Marmot Pass
 
+What a plan has **saved** is the empty plan's mean pairless years less its own, over all ranges.
+Plans are ranked and tied as corridors are, with the empty plan as the baseline. Equal ones are
+listed by lower cost, then fewer corridors, then the study's earliest corridor. A plan is **beaten**
+if another clearly saves more, even where a chain of ties gives them one rank.
+
 A last table shows the ranges that each unbeaten plan clearly changes. To look inside a plan, give
 `ledger` or `follow` a `--close` for each corridor that it loses.
-
-**A corridor that's neither safe nor protected is assumed to be lost for certain in its
-`lost_in_year`, which is at once if it has none, and a protected one to be kept for good.** So a
-plan saves less than is shown if its corridors would in fact have lasted longer without it.
-
-A plan takes about as long as one closure does in `rank`, so those 16 take about 17 seconds. More
-than 256 plans are refused, with exit 2: lower the budget, or mark more corridors as safe.
-
-## Corridors that are lost later
-A mine road may be twenty years off, while a fence goes up next spring. Give a corridor its date in
-study.json, counting years as the ledger does:
-
-    {"id": 3, "name": "Juniper Gap", "lost_in_year": 30}
-
-Wherever it's closed, by `rank`, by a plan or by `--close`, it then closes at the start of that
-year, before spring's births, and stays closed. Until then the future is the same, cat for cat, as
-with it open, including when ranges are judged at the end of the winter before. Corridors that are
-closed together each keep their own year.
-
-A wanderer that's inside a corridor as it closes dies there, before that spring's births. The ledger
-books a death between ranges, and the diary says "dies as the corridor closes". A real cat might
-well get out, so this slightly overstates the harm.
-
-`rank` and `protect` name the corridors whose year is above 1 in their heading, in the study's
-order, though `protect` leaves out safe ones:
-
-    Lost later, if closed: Ibex Saddle in year 60 (after the run), Juniper Gap in year 30
-
-With `--json`, that list is `lost_later`, and each item has its `corridor` and `year`. With none to
-name, there's no line and no key.
-
-Harm and Saved count all of the run's years, and none after it. That date takes Juniper Gap's harm
-from +11.62 to +2.28, and a corridor that's lost after the run is ranked with no harm at all. So
-choose `--years` to reach well past the losses that you're comparing.
-
-Each different year among the corridors that are closed together needs its own copy of the map. For
-one the size of Kyrgyzstan, that's about 40 MB, and a tenth of a second for each plan.
-
-## Reading the report
-- A range's **territories** are the fewest that it has in any of the eight layouts (see The model),
-  however few futures are run. A study that starts more of one sex there is refused.
-- A range **empties** when no cat holds a territory there. It's **resettled** when it next has a
-  female who can breed. It's **pairless** whenever it has no such female.
-- A corridor's **harm** is the mean number of pairless years that closing it adds, summed over the
-  ranges. Large ranges seldom lose their last pair, so the small ones decide it.
-- **Noise** is the largest harm that chance could plausibly give, by a paired sign-flip test at 5%
-  with Bonferroni's correction. A harm is clear only if it's larger, and more futures shrink it. The
-  test is exact when 20 or fewer futures differ, and takes its normal form when more do. Just above
-  20 it's a little generous: if 21 differ equally and 15 agree, a lone corridor gets "loss harms",
-  which chance does about one time in 13. Noise doesn't measure errors in your inputs. In
-  particular, a small change in prey can still redraw a small range's territories, and noise doesn't
-  measure that.
-- A corridor ranks above another only if their difference passes that test too. Otherwise they're
-  **tied**, along with any that lie between them.
-- What a plan has **saved** is the empty plan's mean pairless years less its own, over all ranges.
-  Equal plans are listed by lower cost, then fewer corridors, then the study's earliest corridor.
-- Plans are ranked and tied as corridors are, with the empty plan as the baseline. The 5% is divided
-  by the number of pairs of plans, so more plans need more futures. For single ranges, it's divided
-  by the number of ranges times the number of plans that aren't empty.
-- A plan is **beaten** if one that saves more is separated from it, even where a chain of ties gives
-  them one rank.
 
 `protect --json` gives every figure. Each `saved_years…` has a `mean` and its `noise`, and is clear
 if the mean is further from 0 than that.
@@ -132,7 +89,8 @@ if the mean is further from 0 than that.
 
 ## Writing a study
 A study is a folder like [examples/five-ranges](examples/five-ranges). Its five ESRI ASCII grids,
-which QGIS and ArcGIS export, must cover the same cells, in a projection measured in metres.
+which QGIS and ArcGIS export, must cover the same cells, in a projection measured in metres. Use
+cells that are much smaller than a territory, but not under 1 km.
 
 | File | Each cell holds | No data means |
 |-|-|-|
@@ -145,18 +103,7 @@ which QGIS and ArcGIS export, must cover the same cells, in a projection measure
 If a grid's `NODATA_value` is `nan`, with either sign and in any case, every such spelling in its
 cells means no data. Under any other mark, they're refused.
 
-Closing a corridor makes its cells impassable. Cats may still walk round it, so draw it across the
-whole pass. A partial barrier doesn't keep mates apart: a fence that turns back 99% of cats stops no
-litter, and only a solid one, of 1, does.
-
-A corridor that's drawn shut looks free to lose. So, with every corridor open, take those of its
-cells that a cat can enter. If there are none, or a cat couldn't walk between them all without
-leaving the corridor, every command warns of it once on standard error, and carries on. Partial
-barriers don't count. A slantwise pass one cell wide is shut if it has no data or solid barriers on
-both sides, so draw it two cells wide. **A pass that's drawn short, or blocked only at its end, gets
-no warning,** so check its ends yourself.
-
-study.json has the rest:
+The file study.json has the rest:
 
 | Key | Meaning | Default |
 |-|-|-|
@@ -176,48 +123,111 @@ study.json has the rest:
 | `movement.mate_reach_km` | the longest walk between the cores of mates' territories | 25 |
 
 Each rate is `{"low": …, "high": …}`, and each future draws its own value evenly between the two.
-The defaults are rough guesses, so replace them with field data.
+
+### Corridors that are lost later
+A mine road may be twenty years off, so a corridor can have a date, in the ledger's years:
+
+    {"id": 3, "name": "Juniper Gap", "lost_in_year": 30}
+
+Wherever it's lost, by `rank`, by a plan or by `--close`, it closes at the start of its own year,
+and stays closed. Until then the future is the same as with it open, including when ranges are
+judged at the end of the winter before. A wanderer that's inside it as it closes dies there, before
+that spring's births. The ledger books a death between ranges, and the diary gives the cause.
+
+`rank` and `protect` name the corridors whose year is above 1, in the study's order, though
+`protect` leaves out safe ones. In JSON the list is `lost_later`. If it's empty, it's left out.
+
+    Lost later, if closed: Ibex Saddle in year 60 (after the run), Juniper Gap in year 30
+
+### Warnings
+Every command warns on standard error, and then carries on, if it finds any of these:
+- The cells are under 1 km, where speckle in habitat can understate harms.
+- A corridor is drawn shut, so that it looks free to lose. That is, a cat can enter none of its
+  cells, or can't walk between all those that it can enter without leaving the corridor. Partial
+  barriers don't count. A slantwise pass one cell wide is shut if it has no data or solid barriers
+  on both sides, so draw it two cells wide.
+- In some layout, a range's territories hold on average over a quarter more prey than they need. A
+  cell is never split, so that's a sign of cells that are too large.
 
 ## The model
-Each range is divided into territories, grown from its richest cells until they hold enough prey.
-One female and one male can hold each, and only a male who holds one fathers cubs.
-
-A cell is never split, so use cells much smaller than a territory. If, in any layout, a range's
-territories hold on average over a quarter more prey than they need, every command warns of that
-range on standard error.
-
-**But don't go below 1 km.** In smaller cells, speckle in habitat can shorten walks and understate
-harms, since a cat may veer at each slightly poorer cell. With the example in 250 m cells, ±20%
-speckle took about 30% off Juniper Gap's harm, and averaging that map into 1 km cells brought it
-back. So when cells are under 1 km, every command warns once, and advises averaging to 1 km cells.
-
-Ground that's bare, or too thin in prey throughout, takes little longer to divide than rich ground.
-**Uneven ground stays slow** if it has too little prey on the whole, but is dotted with cells, herds
-or meadows above the density that a territory needs, which by default is 0.4 per km². A range 200 km
-square in 100 m cells, with 70% of it speckled from 0 to 0.6, delays every command by about 2 minutes
-on four cores. With an even 0 or 0.3 there, it's 8 seconds. In 1 km cells, even a whole country of
-such speckle takes only about 15 seconds.
-
-No input says where territories really lie. Equally rich or equally near cells can take their turns
-from any corner, by rows or by columns, and those eight orders give eight layouts. Futures take them
-in turn, whatever the seed, so future 9 has the layout of future 1. A future keeps its layout under
-every closure, and in `ledger` and `follow`. If `--futures` is a multiple of 8, all count equally.
-
-| Starting from | By rows | By columns |
-|-|-|-|
-| north-west | future 1 | future 5 |
-| south-east | future 2 | future 6 |
-| north-east | future 3 | future 7 |
-| south-west | future 4 | future 8 |
+Each range is divided into **territories**, which grow from its richest cells, the **cores**, until
+they hold enough prey. One female and one male can hold each. She breeds only if an adult male holds
+a territory within reach of hers.
 
 Cubs are born in spring, leave their mother after seven seasons, breed from three years and die by
-fifteen. Like the defaults, these ages are rough guesses. A wanderer walks until it enters a
-territory that's vacant for its sex, and keeps that for life. It steps onto poorer habitat with a
-chance equal to the ratio of the two suitabilities, and otherwise veers aside. Inbreeding, harsh
-years and changes in prey aren't modelled, so the risk to small ranges is probably understated.
+fifteen. A **wanderer** walks until it enters a territory that's vacant for its sex, and keeps that
+for life. It steps onto poorer habitat with a chance equal to the ratio of the two suitabilities,
+and otherwise veers aside. It can't enter a closed corridor.
+
+No input says where territories really lie. Equally rich or equally near cells can take their turns
+in eight orders, which give eight **layouts**. Futures 1 to 4 go by rows, from the north-west,
+south-east, north-east and south-west. Futures 5 to 8 go by columns from the same corners, and
+future 9 begins again, so all count equally if `--futures` is a multiple of 8. A future keeps its
+layout whatever the seed, the closure or the command. The report gives the fewest territories that
+a range has in any of the eight, and a study that starts more of one sex there is refused.
+
+Noise comes from a paired sign-flip test at 5%, with Bonferroni's correction. The test is exact when
+20 or fewer futures differ, and takes its normal form when more do. `protect` divides the 5% by the
+number of pairs of plans, so more plans need more futures. For single ranges, it divides by the
+number of ranges times the number of plans that aren't empty.
+
+## Limits
+**What the model assumes**
+- The defaults and the cats' ages are rough guesses, so replace the defaults with field data.
+- Inbreeding, harsh years and changes in prey aren't modelled, so the risk to small ranges is
+  probably understated. Leaving out inbreeding probably understates harms too.
+- The first adults are scattered at random, so more room can look worse. Three pairs died out in 58%
+  of futures with 10 territories, and in 88% with 60.
+- A corridor that's neither safe nor protected is lost for certain in its year, or at once if it has
+  none, and a protected one is kept for good. So a plan saves less than is shown if its corridors
+  would in fact have lasted longer without it.
+- A real cat might well get out of a closing corridor, so its death slightly overstates the harm.
+
+**Reading the figures**
+- Noise doesn't measure errors in your inputs. A small change in prey can redraw a small range's
+  territories, and 1% less can take a range's only territory.
+- The noise test is a little generous when just over 20 futures differ. If 21 differ equally and 15
+  agree, a lone corridor gets "loss harms", which chance does about one time in 13.
+- Harm and Saved count no years after the run, so choose `--years` to reach well past the losses
+  that you're comparing. Losing Juniper Gap in year 30 takes its harm from +11.62 to +2.28, and a
+  corridor that's lost after the run has no harm at all.
+- Resettled is a share of all futures, and not of those in which the range empties, so it can rise
+  when a pass closes.
+
+**Drawing the maps**
+- Cats may walk round a closed corridor, so draw it across the whole pass. A pass that's drawn
+  short, or blocked only at its end, gets no warning, so check its ends yourself.
+- A partial barrier counts once for each cell of its width. It doesn't keep mates apart: a fence
+  that turns back 99% of cats stops no litter, and only a solid one, of 1, does.
+- In cells under 1 km, speckle in habitat can shorten walks and understate harms, since a cat may
+  veer at each slightly poorer cell. With the example in 250 m cells, ±20% speckle took about 30%
+  off Juniper Gap's harm, and averaging into 1 km cells brought it back. Under 1 km, that advice
+  outranks the other warning's "try smaller cells".
+- Prey that's mapped as herds makes tiny territories. In the example, it about doubled how often
+  Lone Peak empties.
+- When a core can't gather enough prey, the nearest hundredth of the cells that it reached lose
+  their turn to be one. That can save hours, but it can miss a territory which only just fits.
+
+**Time and memory,** on four cores
+- `rank` takes about 3½ minutes and 170 MB on a map the size of Kyrgyzstan, in 1 km cells with eight
+  corridors. Every future is kept until the end, which for the example is about 1 GB a million.
+- Without dates, a plan takes about as long as one closure does in `rank`, so the example's 16 take
+  about 17 seconds. More than 256 plans are refused, with exit 2, so lower the budget or mark more
+  corridors as safe.
+- Many different dates make `protect` slow, since each plan needs a copy of the map for each year in
+  which it loses a corridor. On a country map, a copy is about 40 MB. There, with 32 corridors in 32
+  different years, `protect --budget 1 --futures 8` took 381 seconds and 1.5 GB, against 11 seconds
+  and 190 MB with no years.
+- Ground is slow to divide if it has too little prey on the whole, but is dotted with cells above
+  the density that a territory needs, which by default is 0.4 per km². A range 200 km square in
+  100 m cells, with 70% of it speckled from 0 to 0.6, delays every command by about 2 minutes. With
+  an even 0 or 0.3 there, it takes 8 seconds, and a whole country of such speckle in 1 km cells
+  takes about 15.
 
 ## What's proved, and what's tested
-These are proved for every run that finishes. It isn't proved that none crashes.
+`stet prove` checks the proofs, and `stet test --scripts` runs the tests. The statements below are
+proved for every run that finishes, except where they say that something is only tested. It isn't
+proved that no run crashes.
 
 **The books**
 - In every season, each range's books reconcile, match the cats that are in it, and open with the
@@ -276,12 +286,14 @@ These are proved for every run that finishes. It isn't proved that none crashes.
 The compiler also checks that `rank`'s and `protect`'s figures use no clock, and no randomness but
 the seed's.
 
-Only tested, besides: reading a study; dividing it into territories; all three kinds of warning; the
-rates, litters, ages and lengths of walks; that closing a corridor which no cat can reach changes
-nothing; that a future doesn't depend on the corridors' order, their costs or the command; that it's
-the same, cat for cat, until a corridor's year; that the example gets the answers that it did before
-corridors had years; and printing the text, JSON, ledger and diary.
+**Everything else is only tested.** That includes reading a study, dividing it into territories, the
+three warnings, the rates, litters, ages and lengths of walks, the example's figures, and printing
+the text, JSON, ledger and diary. Tests also check that closing a corridor which no cat can reach
+changes nothing, that a future doesn't depend on the corridors' order, their costs or the command,
+and that it's the same, cat for cat, until a corridor's year.
+
 src/audit.tests replays futures on generated maps with its own books and distances, and checks both
-what happened and what had to. src/forecast.tests works out a forecast's totals, harms and noise
-again, the plain way. src/protection.tests does the same for plans, and src/territories.tests for
-territories and for the walks between them.
+what happened and what had to. src/forecast.tests, src/protection.tests and src/territories.tests
+work out the reports, the territories and the walks between them again, the plain way. The tests in
+src/commands run whole commands, with a file for each subject, and the scripts in test/ run the
+built program on large studies.
