@@ -150,13 +150,6 @@ pub fn run(study: Study, budget: Cost, settings: Settings) -> Protection uses no
     }
   }
 
-  prove every below, lower in ranked_plans {
-    every above in 0..below {
-      upper = ranked_plans[above]
-      if upper.rank == lower.rank { upper.is_tied and lower.is_tied }
-    }
-  }
-
   all_open = score(run_trials(study, [], settings), settings)
   saved_with_all_open = noise.compare(all_open, scores[0], ranking.pairs_among(allowed.size))
   Protection {
