@@ -47,8 +47,8 @@ wrong.
 ## Choosing what a budget protects
 `rank` closes one corridor at a time, so passes that stand in for each other look cheap to lose.
 `protect` takes the same options and a budget, and plays the same futures under every **plan**. A
-plan is a set of corridors that aren't safe, and whose costs fit the budget. Its own corridors and
-the safe ones stay open, and all the others are lost.
+study can mark a corridor as **safe**, which keeps it open at no cost. A plan is a set of the other
+corridors whose costs fit the budget. Those stay open too, and all the rest are lost.
 
     tmp/leopards protect examples/five-ranges --budget 2
 
@@ -146,8 +146,8 @@ Every command warns on standard error, and then carries on, if it finds any of t
   cells, or can't walk between all those that it can enter without leaving the corridor. Partial
   barriers don't count. A slantwise pass one cell wide is shut if it has no data or solid barriers
   on both sides, so draw it two cells wide.
-- In some layout, a range's territories hold on average over a quarter more prey than they need. A
-  cell is never split, so that's a sign of cells that are too large.
+- A range's territories, in any of the eight layouts below, hold on average over a quarter more prey
+  than they need. A cell is never split, so that's a sign of cells that are too large.
 
 ## The model
 Each range is divided into **territories**, which grow from its richest cells, the **cores**, until

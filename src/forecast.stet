@@ -29,7 +29,7 @@ pub data Forecast {
 }
 
 // Here the key "plan" means the run's settings, and has nothing to do with a budget's plans.
-// `protect` calls the same record "settings", but this key has to stay, since users' scripts read
+// `protect` calls the same record "settings", but this key has to stay for any script that reads
 // it.
 Forecast is Json { settings as "plan" }
 
